@@ -27,18 +27,17 @@ pub fn Hindsight.record(edit self, round: [Cost?]) {
 // The cost of the cheapest history, wherever it ends.
 pub fn Hindsight.best(self) -> Total { @ending_in.min() else panic("there's a starting mode") }
 
-// The cost of the cheapest history that serves one more round in `server`, and then switches to
-// `end`. It's none if `server` can't serve the round.
-pub fn Hindsight.cost_via(self, round: [Cost?], server: Size, end: Size) -> Total? {
-  work = try round[server]
-  @ending_in[server] + work + @routes.cost(server, end)
+// The cost of the cheapest history that serves one more round in `server`, and then ends in `end`.
+pub fn Hindsight.cost_via(self, server: Size, work_cost: Cost, end: Size) -> Total {
+  @ending_in[server] + work_cost + @routes.cost(server, end)
 }
 
 fn Hindsight.cheapest_after(self, round: [Cost?], end: Size) -> Total {
   var cheapest: Total? = none
-  for server in 0..round.size {
-    cost = @cost_via(round, server, end) else continue
-    cheapest = min(cheapest else cost, cost)
+  for server, cost in round {
+    work_cost = cost else continue
+    total = @cost_via(server, work_cost, end)
+    cheapest = min(cheapest else total, total)
   }
 
   cheapest else panic("some mode can serve the round")
