@@ -1,0 +1,67 @@
+type Storage = packed | sparse | dense
+
+table conversion_cost(from: Storage, to: Storage) -> Cost? {
+  :packed | :sparse => 2
+  :packed | :dense  => 50
+  :sparse | :packed => 3
+  :sparse | :dense  => 10
+  :dense  | :sparse => 6
+  _       | _       => none
+}
+
+fn starting_in(start: Storage) -> Switcher<Storage> {
+  Switcher.new(Storage.all, start, conversion_cost)
+}
+
+test "a switch takes the cheapest chain, even through a mode that can't serve the round" {
+  var switcher = starting_in(:packed)
+  expect switcher.mode() == :packed
+  expect switcher.decide(storage => if storage is :dense { 4 } else { none }) == Decision<Storage> {
+    conversions: [
+      Conversion { from: :packed, to: :sparse, cost: 2 },
+      Conversion { from: :sparse, to: :dense, cost: 10 },
+    ],
+    mode: :dense,
+    work_cost: 4,
+  }
+
+  expect switcher.mode() == :dense
+}
+
+test "a level round causes no switch, even when one is just about due" {
+  var switcher = starting_in(:sparse)
+  expect switcher.decide(storage => if storage is :dense { 0 } else { 16 }).mode == :sparse
+
+  level = each(0, 1, Int.max_value())
+  expect switcher.decide(_ => level).conversions.is_empty()
+  expect switcher.decide(storage => if storage is :dense { 0 } else { 1 }).mode == :dense
+}
+
+test "a round that no mode can serve is refused, and changes nothing" {
+  var switcher = starting_in(:sparse)
+  expect switcher.decide(_ => none) fails Unservable {}
+  expect switcher == starting_in(:sparse)
+}
+
+test "modes can be names" {
+  regions: List<Text> = ["east", "west"]
+  var switcher = Switcher<Text>.new(regions, "west", (_, _) => 5)
+  expect switcher.decide(region => if region == "east" { 0 } else { 11 }).mode == "east"
+}
+
+test "one mode needs no conversions" {
+  var switcher = Switcher.new([7], 7, (_, _) => panic("there's nothing to convert to"))
+  expect switcher.decide(_ => 3).mode == 7
+}
+
+expect Switcher.new([1, 2, 1], 1, (_, _) => 5) fails :repeated_mode(1)
+expect Switcher.new([1, 2], 3, (_, _) => 5) fails :unknown_start(3)
+expect Switcher.new(List<Int>(), 3, (_, _) => 5) fails :unknown_start(3)
+expect Switcher.new([1, 2], 1, (from, _) => if from == 1 { 5 } else { none }) fails :no_route(2, 1)
+
+test "failures say what's wrong" {
+  expect "{SetupError<Storage>.repeated_mode(:dense)}" == "the mode dense is listed twice"
+  expect "{SetupError<Int>.unknown_start(3)}" == "the starting mode 3 isn't one of the modes"
+  expect "{SetupError<Int>.no_route(2, 1)}" == "no chain of conversions leads from 2 to 1"
+  expect "{Unservable {}}" == "no mode can serve this round"
+}
