@@ -76,3 +76,33 @@ pub fn Switcher.decide(edit self, work_cost: fn(Mode) -> Cost?) -> Decision<Mode
 
   Decision { conversions, mode: @modes[move.mode], work_cost: move.work_cost }
 }
+
+// How the decisions so far compare with those of a planner who knew every round in advance.
+pub data Report {
+  rounds: Int,
+  switches: Int,
+  spent_on_work: Total,
+  spent_on_switching: Total,
+  // The least that these rounds could have cost, from the same starting mode.
+  hindsight: Total,
+}
+
+pub fn Switcher.report(self) -> Report {
+  Report {
+    rounds: @policy.rounds,
+    switches: @policy.switches,
+    spent_on_work: @policy.spent_on_work,
+    spent_on_switching: @policy.spent_on_switching,
+    hindsight: @policy.hindsight.best(),
+  }
+}
+
+pub fn Report.spent(self) -> Total { @spent_on_work + @spent_on_switching }
+
+// How much more was spent than the planner would have spent.
+pub fn Report.regret(self) -> Total { @spent() - @hindsight }
+
+// The spending as a multiple of the planner's, or none if the planner would have spent nothing.
+pub fn Report.ratio(self) -> F64? {
+  if @hindsight == 0 { none } else { F64(@spent()) / F64(@hindsight) }
+}

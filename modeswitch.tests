@@ -65,3 +65,21 @@ test "failures say what's wrong" {
   expect "{SetupError<Int>.no_route(2, 1)}" == "no chain of conversions leads from 2 to 1"
   expect "{Unservable {}}" == "no mode can serve this round"
 }
+
+test "the report sets the spending beside the planner's" {
+  var switcher = starting_in(:sparse)
+  for _ in 0..6 {
+    _ = switcher.decide(storage => if storage is :dense { 1 } else { 9 })
+  }
+
+  // The planner goes dense at once, and the switcher in the third round.
+  report = switcher.report()
+  expect report
+    == Report { rounds: 6, switches: 1, spent_on_work: 22, spent_on_switching: 10, hindsight: 16 }
+  expect report.spent() == 32 and report.regret() == 16 and report.ratio() == 2.0
+}
+
+test "before any round, nothing is spent and there's no ratio" {
+  report = starting_in(:dense).report()
+  expect report.spent() == 0 and report.hindsight == 0 and report.ratio() is none
+}
