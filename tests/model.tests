@@ -1,0 +1,128 @@
+// Checks every rule in NOTES.md from outside, against a model that shares no code with the package.
+
+import modeswitch { Cost, Decision, Switcher }
+import random
+
+const impossible = 1 << 50
+
+type Model {
+  prices: List<List<Cost?>>,
+  distance: List<List<Int>>,
+  // The cheapest plan that serves its last round in each mode.
+  plans: List<Int>,
+  mode: Int,
+  paid: Int = 0,
+  switches: Int = 0,
+}
+
+fn Model.new(prices: [List<Cost?>], start: Int) -> Model {
+  count = prices.size
+  var distance = prices.map(row => row.map(price => Int(price else impossible)))
+  for mode in 0..count { distance[mode][mode] = 0 }
+  for via in 0..count {
+    for from in 0..count {
+      for to in 0..count {
+        distance[from][to] = min(distance[from][to], distance[from][via] + distance[via][to])
+      }
+    }
+  }
+
+  plans = List.filled_by(count, mode => if mode == start { 0 } else { impossible })
+  Model { prices, distance, plans, mode: start }
+}
+
+fn Model.cheapest_way_into(self, mode: Int) -> Int {
+  List.filled_by(@plans.size, from => @plans[from] + @distance[from][mode]).min() else impossible
+}
+
+fn Model.expected_mode(self, round: [Cost?]) -> Int? {
+  modes = List.filled_by(round.size, mode => mode).filter(mode => round[mode] is not none)
+  modes.min_by(mode => {
+    work = round[mode] else impossible
+    score = @cheapest_way_into(mode) + work + @distance[mode][@mode]
+    (score, mode != @mode, @distance[@mode][mode] + work)
+  })
+}
+
+// Does as the decision says, and checks each step.
+fn Model.obey(edit self, round: [Cost?], decision: Decision<Int>) {
+  expect decision.mode == @expected_mode(round) and round[decision.mode] == decision.work_cost
+  expect decision.conversions.sum(step => step.cost) == @distance[@mode][decision.mode]
+  if round.all(cost => cost == round[0]) { expect decision.conversions.is_empty() }
+
+  if decision.mode != @mode { @switches += 1 }
+  for step in decision.conversions {
+    expect step.from == @mode and @prices[@mode][step.to] == step.cost
+    @paid += step.cost
+    @mode = step.to
+  }
+
+  expect @mode == decision.mode
+  @paid += decision.work_cost
+  @plans =
+    List.filled_by(round.size, mode => @cheapest_way_into(mode) + (round[mode] else impossible))
+}
+
+// A ring of conversions keeps the modes connected, and about half of the others are missing.
+fn random_prices(edit rng: random.Rng, count: Size, is_symmetric: Bool) -> List<List<Cost?>> {
+  var prices = List.filled(count, List<Cost?>.filled(count, none))
+  for from in 0..count {
+    for to in 0..count {
+      if to != (from + 1) % count and rng.below(2) == 0 { continue }
+      prices[from][to] = rng.below(4) * rng.below(10)
+      if is_symmetric { prices[to][from] = prices[from][to] }
+    }
+  }
+
+  prices
+}
+
+type Workload = scattered | level | patchy | hostile
+
+fn random_round(
+  edit rng: random.Rng,
+  workload: Workload,
+  count: Size,
+  current: Int,
+) -> List<Cost?> {
+  level = rng.below(4)
+  List<Cost?>.filled_by(count, mode => match workload {
+    :scattered => rng.below(20)
+    :level => level
+    :patchy => if rng.below(2) == 0 { none } else { rng.below(20) }
+    :hostile => if mode == current { level } else { 0 }
+  })
+}
+
+type ModeCount = Int where 1 <= it <= 6
+
+test "a long run keeps every rule" (
+  seed: u64,
+  count: ModeCount,
+  is_symmetric: Bool,
+  usual: Workload,
+) {
+  var rng = random.new(seed)
+  prices = random_prices(edit rng, count, is_symmetric)
+  start = rng.below(count)
+  var model = Model.new(prices, start)
+  var switcher =
+    Switcher<Int>.new(List.filled_by(count, mode => mode), start, (from, to) => prices[from][to])
+
+  factor = (2 * count - 1) * if is_symmetric { 1 } else { max(count - 1, 1) }
+  dearest_switch = model.distance.flat_map(row => copy row).max() else panic("there's a mode")
+  for _ in 0..200 {
+    workload = if rng.below(8) == 0 { Workload.all[rng.below(4)] } else { usual }
+    round = random_round(edit rng, workload, count, model.mode)
+    if round.all(cost => cost is none) {
+      expect switcher.decide(mode => round[mode]) fails modeswitch.Unservable {}
+    } else {
+      model.obey(round, switcher.decide(mode => round[mode]))
+    }
+
+    report = switcher.report()
+    expect switcher.mode() == model.mode and report.switches == model.switches
+    expect report.spent() == model.paid and Int(report.hindsight) == model.plans.min()
+    expect report.hindsight <= report.spent() <= factor * (report.hindsight + dearest_switch)
+  }
+}
