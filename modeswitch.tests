@@ -40,7 +40,11 @@ test "a level round causes no switch, even when one is just about due" {
 test "a round that no mode can serve is refused, and changes nothing" {
   var switcher = starting_in(:sparse)
   expect switcher.decide(_ => none) fails Unservable {}
-  expect switcher == starting_in(:sparse)
+
+  fresh = starting_in(:sparse)
+  expect switcher.modes == fresh.modes and switcher.mode() == :sparse
+  expect switcher.report() == fresh.report()
+  expect switcher.policy.hindsight.ending_in == fresh.policy.hindsight.ending_in
 }
 
 test "modes can be names" {

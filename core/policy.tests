@@ -38,7 +38,9 @@ test "it leaves a mode that can't serve the round, whatever that costs" {
 test "a round that no mode can serve isn't counted" {
   var policy = two_modes(5, 5)
   expect policy.play([none, none]) is none
-  expect policy == two_modes(5, 5)
+  expect policy.mode == 0 and policy.rounds == 0 and policy.switches == 0 and policy.paid() == 0
+  expect policy.hindsight.ending_in == [0, 5]
+  expect policy.hindsight.routes == two_modes(5, 5).hindsight.routes
 }
 
 test "it stays in a tie, even if switching is free" {
