@@ -1,7 +1,7 @@
 // What the rounds so far would have cost a planner who knew them all in advance.
 
 import ./costs { Cost, Total }
-import ./routes { Routes }
+import ./routes { Routes, no_detour_is_cheaper }
 
 pub type Hindsight {
   pub readonly routes: Routes,
@@ -14,6 +14,7 @@ pub type Hindsight {
 }
   claim @ending_in.size == @routes.mode_count() and @start < @ending_in.size
   claim every end, total in @ending_in { is_least(@routes, @start, @seen, end, total) }
+  claim are_within_a_switch(@routes, @ending_in)
 
 pub fn Hindsight.new(take routes: Routes, start: Size) -> Hindsight {
   require start < routes.mode_count()
@@ -23,6 +24,12 @@ pub fn Hindsight.new(take routes: Routes, start: Size) -> Hindsight {
   ending_in = List.filled_by(routes.mode_count(), mode => routes.cost(start, mode))
   prove every end, total in ending_in {
     cost_ending_in(routes, start, [], Plan { modes: [] }, end) == total
+  }
+
+  prove every from in 0..ending_in.size {
+    every to in 0..ending_in.size { ending_in[to] <= ending_in[from] + routes.cost(from, to) }
+  } by {
+    no_detour_is_cheaper(routes, start, from, to)
   }
 
   Hindsight { routes, ending_in, start: proof_only(start), seen: proof_only([]) }
@@ -39,6 +46,12 @@ pub fn Hindsight.record(edit self, round: [Cost?]) {
     is_least(@routes, @start, @seen + [round], end, total)
   } by {
     one_more_round(self, round, end, total)
+  }
+
+  prove every from in 0..ending_in.size {
+    every to in 0..ending_in.size { ending_in[to] <= ending_in[from] + @routes.cost(from, to) }
+  } by {
+    stay_within_a_switch(self, round, from, ending_in[from], to, ending_in[to])
   }
 
   @ending_in = ending_in
@@ -64,9 +77,11 @@ fn Hindsight.cheapest_after(self, round: [Cost?], end: Size) -> Total {
   var cheapest: Total? = none
   for server, cost in round {
     invariant every done in 0..server {
-      if round[done] is some(work) {
-        cheapest is some(least) and least <= @ending_in[done] + work + @routes.cost(done, end)
-      }
+      if @score(round, done, end) is some(score) { cheapest is some(least) and least <= score }
+    }
+
+    invariant if cheapest is some(least) {
+      any done in 0..server { @score(round, done, end) == least }
     }
 
     work_cost = cost else continue
@@ -124,17 +139,19 @@ spec fn cost_ending_in(
 
 spec fn Plan.without_last(self) -> Plan { Plan { modes: @modes[..max(@modes.size - 1, 0)] } }
 
-// Whether `total` is the least `cost_via` of the modes that can serve the round.
+// What `cost_via` gives for a mode's cost in this round, or none if the mode can't serve it.
+pub spec fn Hindsight.score(self, round: [Cost?], server: Int, end: Int) -> Int? {
+  count = @routes.mode_count()
+  if not (round.size == count and 0 <= server < count and 0 <= end < count) { return none }
+  work_cost = try round[server]
+  @ending_in[server] + work_cost + @routes.cost(server, end)
+}
+
+// Whether `total` is the least score of the modes that can serve the round.
 pub spec fn Hindsight.is_least_after(self, round: [Cost?], end: Int, total: Int) -> Bool {
-  round.size == @routes.mode_count()
-    and 0 <= end < round.size
-    and (any server in 0..round.size {
-      round[server] is some(work) and total == @ending_in[server] + work + @routes.cost(server, end)
-    })
+  (any server in 0..round.size { @score(round, server, end) == total })
     and every server in 0..round.size {
-      if round[server] is some(work) {
-        total <= @ending_in[server] + work + @routes.cost(server, end)
-      }
+      if @score(round, server, end) is some(score) { total <= score }
     }
 }
 
@@ -174,5 +191,33 @@ proof fn one_more_round(past: Hindsight, round: [Cost?], end: Int, total: Int) {
       Plan { modes: plan.modes + [server] },
       end,
     ) == total
+  }
+}
+
+// No mode's total exceeds another's by more than the cost of switching from that one.
+spec fn are_within_a_switch(routes: Routes, totals: [Total]) -> Bool {
+  totals.size == routes.mode_count() and every from in 0..totals.size {
+    every to in 0..totals.size { totals[to] <= totals[from] + routes.cost(from, to) }
+  }
+}
+
+proof fn stay_within_a_switch(
+  past: Hindsight,
+  round: [Cost?],
+  from: Size,
+  from_total: Int,
+  to: Size,
+  to_total: Int,
+) {
+  require past.is_least_after(round, from, from_total), past.is_least_after(round, to, to_total)
+  claim to_total <= from_total + past.routes.cost(from, to)
+
+  prove every server in 0..round.size {
+    if past.score(round, server, from) == from_total {
+      past.score(round, server, to) is some(score)
+        and score <= from_total + past.routes.cost(from, to)
+    }
+  } by {
+    no_detour_is_cheaper(past.routes, server, from, to)
   }
 }

@@ -2,7 +2,7 @@
 
 import ./costs { Cost, Total }
 import ./hindsight { Hindsight }
-import ./routes { Link, Routes }
+import ./routes { Link, Routes, is_chain, no_chain_is_cheaper, no_detour_is_cheaper, price_of }
 
 pub type Policy {
   pub readonly hindsight: Hindsight,
@@ -12,12 +12,19 @@ pub type Policy {
   pub readonly spent_on_work: Total = 0,
   pub readonly spent_on_switching: Total = 0,
 }
+  claim @mode < @hindsight.routes.mode_count() and @rounds == @hindsight.seen.size
+  // The planner could have done what the policy did, so it never looks worse.
+  claim @hindsight.ending_in[@mode] <= @spent_on_work + @spent_on_switching
 
 // What to do in a round: run the chain's conversions, and then work in `mode`.
 pub data Move { chain: List<Link>, mode: Size, work_cost: Cost }
 
 pub fn Policy.new(take routes: Routes, start: Size) -> Policy {
   require start < routes.mode_count()
+  claim result.mode == start and result.hindsight.start == start
+  claim identical(result.hindsight.routes, old routes)
+  claim result.rounds == 0 and result.switches == 0
+  claim result.spent_on_work == 0 and result.spent_on_switching == 0
 
   Policy { hindsight: Hindsight.new(routes, start), mode: start }
 }
@@ -26,6 +33,40 @@ pub fn Policy.new(take routes: Routes, start: Size) -> Policy {
 // nothing.
 pub fn Policy.play(edit self, round: [Cost?]) -> Move? {
   require round.size == @hindsight.routes.mode_count()
+
+  // A round is refused only if no mode can serve it, and otherwise goes to one that can.
+  claim (result is none) == round.all(cost => cost is none)
+  claim if result is none { identical(self, old self) }
+  claim if result is some(move) { move.mode == @mode and round[@mode] == move.work_cost }
+
+  // The switch follows a chain at the routes' cost, which `no_chain_is_cheaper` shows is the least.
+  claim if result is some(move) {
+    is_chain(@hindsight.routes.direct, move.chain, old @mode, @mode)
+      and price_of(move.chain) == @hindsight.routes.cost(old @mode, @mode)
+  }
+
+  // A round that costs the same everywhere causes no switch.
+  claim if result is some(move) and round.all(cost => cost == round[0]) {
+    @mode == old @mode and move.chain.is_empty()
+  }
+
+  // Nobody pays for a switch that doesn't make the round's work cheaper.
+  claim if result is some(move)
+      and not move.chain.is_empty()
+      and round[old @mode] is some(staying) {
+    move.work_cost < staying
+  }
+
+  // The accounts grow by just what the move costs, and the planner is given the same round.
+  claim if result is some(move) {
+    @spent_on_work == old @spent_on_work + move.work_cost
+      and @spent_on_switching == old @spent_on_switching + price_of(move.chain)
+      and @switches == old @switches + if move.chain.is_empty() { 0 } else { 1 }
+  }
+
+  claim if result is not none { @hindsight.seen == old @hindsight.seen + [round] }
+  claim @hindsight.start == old @hindsight.start
+  claim identical(@hindsight.routes, old @hindsight.routes)
 
   mode = try choose(@hindsight, @mode, round)
   work_cost = round[mode] else panic("the chosen mode can serve the round")
@@ -47,8 +88,21 @@ pub fn Policy.play(edit self, round: [Cost?]) -> Move? {
 // symmetric. The evidence for a mode never exceeds the cost of the way back from it, so that rule
 // can wait for ever when the way there is dearer.
 fn choose(hindsight: Hindsight, current: Size, round: [Cost?]) -> Size? {
+  proved require round.size == hindsight.routes.mode_count() and current < round.size
+  claim (result is none) == round.all(cost => cost is none)
+  claim if result is some(chosen) {
+    is_best_of_first(hindsight, current, round, round.size, chosen)
+  }
+
   var best: Candidate? = none
   for mode, cost in round {
+    invariant if best is some(leader) {
+      is_best_of_first(hindsight, current, round, mode, leader.mode)
+        and hindsight.score(round, leader.mode, current) == leader.score
+    } else {
+      every done in 0..mode { round[done] is none }
+    }
+
     work_cost = cost else continue
     candidate = Candidate {
       mode,
@@ -70,4 +124,22 @@ fn Candidate.beats(self, rival: Candidate, current: Size) -> Bool {
   if @score != rival.score { return @score < rival.score }
   if rival.mode == current { return false }
   @mode == current or @price < rival.price
+}
+
+// The rest of this file is for the claims, and is never compiled.
+
+// Whether `chosen` has the least score of the first `count` modes, with a tie going to `current`.
+spec fn is_best_of_first(
+  hindsight: Hindsight,
+  current: Int,
+  round: [Cost?],
+  count: Int,
+  chosen: Int,
+) -> Bool {
+  least = hindsight.score(round, chosen, current) else return false
+  every mode in 0..count {
+    if mode != chosen and hindsight.score(round, mode, current) is some(score) {
+      least < score or (least == score and mode != current)
+    }
+  }
 }
