@@ -40,6 +40,7 @@ pub fn Hindsight.record(edit self, round: [Cost?]) {
   require round.size == @routes.mode_count(), round.any(cost => cost is not none)
   claim @seen == old @seen + [round] and @start == old @start and identical(@routes, old @routes)
   claim every end, total in @ending_in { (old self).is_least_after(round, end, total) }
+  claim every end, total in @ending_in { total >= (old @ending_in)[end] }
 
   ending_in = List.filled_by(round.size, end => @cheapest_after(round, end))
   prove every end, total in ending_in {

@@ -11,10 +11,20 @@ pub type Policy {
   pub readonly switches: Int = 0,
   pub readonly spent_on_work: Total = 0,
   pub readonly spent_on_switching: Total = 0,
+  // What the switches would have cost if each had been run backward.
+  ways_back: ProofOnly<Tally> = proof_only(Tally { cost: 0 }),
 }
   claim @mode < @hindsight.routes.mode_count() and @rounds == @hindsight.seen.size
   // The planner could have done what the policy did, so it never looks worse.
   claim @hindsight.ending_in[@mode] <= @spent_on_work + @spent_on_switching
+  // The growth of the work function pays for every move. These two lead to `spending_is_bounded`.
+  claim @spent_on_work + @ways_back.cost + @hindsight.ending_in[@mode]
+    <= 2 * @hindsight.ending_in.sum()
+  claim every skew: Size {
+    if is_skew_at_most(@hindsight.routes, skew) {
+      @spent_on_work + @spent_on_switching <= skew * (@spent_on_work + @ways_back.cost)
+    }
+  }
 
 // What to do in a round: run the chain's conversions, and then work in `mode`.
 pub data Move { chain: List<Link>, mode: Size, work_cost: Cost }
@@ -72,7 +82,12 @@ pub fn Policy.play(edit self, round: [Cost?]) -> Move? {
   work_cost = round[mode] else panic("the chosen mode can serve the round")
   chain = @hindsight.routes.chain(@mode, mode)
 
+  spec past = @hindsight
   @hindsight.record(round)
+  proof sum_outgrows_item(past.ending_in, @hindsight.ending_in, @mode)
+  proof sum_outgrows_item(past.ending_in, @hindsight.ending_in, mode)
+  @ways_back = proof_only(Tally { cost: @ways_back.cost + past.routes.cost(mode, @mode) })
+
   @rounds += 1
   if mode != @mode { @switches += 1 }
   @spent_on_work += work_cost
@@ -141,5 +156,52 @@ spec fn is_best_of_first(
     if mode != chosen and hindsight.score(round, mode, current) is some(score) {
       least < score or (least == score and mode != current)
     }
+  }
+}
+
+spec data Tally { cost: Int }
+
+// Whether no switch costs more than `skew` times the switch back.
+spec fn is_skew_at_most(routes: Routes, skew: Int) -> Bool {
+  skew >= 1 and every from in 0..routes.mode_count() {
+    every to in 0..routes.mode_count() { routes.cost(from, to) <= skew * routes.cost(to, from) }
+  }
+}
+
+// Whatever the rounds are, the spending stays within a fixed multiple of the planner's, plus a
+// constant.
+pub proof fn spending_is_bounded(policy: Policy, skew: Size, dearest_switch: Int) {
+  require is_skew_at_most(policy.hindsight.routes, skew)
+  require every from in 0..policy.hindsight.routes.mode_count() {
+    every to in 0..policy.hindsight.routes.mode_count() {
+      policy.hindsight.routes.cost(from, to) <= dearest_switch
+    }
+  }
+
+  claim policy.spent_on_work + policy.spent_on_switching
+    <= skew * (2 * policy.hindsight.routes.mode_count() - 1)
+      * (policy.hindsight.best() + dearest_switch)
+
+  totals = policy.hindsight.ending_in
+  ceiling = policy.hindsight.best() + dearest_switch
+  prove every total in totals { total <= ceiling }
+  others_are_bounded(totals, policy.mode, ceiling)
+  prove policy.spent_on_work + policy.ways_back.cost <= (2 * totals.size - 1) * ceiling
+}
+
+proof fn others_are_bounded(totals: [Total], at: Int, ceiling: Int) {
+  require 0 <= at < totals.size, every total in totals { total <= ceiling }
+  claim totals.sum() - totals[at] <= (totals.size - 1) * ceiling
+
+  prove totals.without(at).sum() <= (totals.size - 1) * ceiling
+}
+
+proof fn sum_outgrows_item(before: [Total], after: [Total], at: Int) {
+  require before.size == after.size, every i in 0..before.size { before[i] <= after[i] }
+  claim before.sum() <= after.sum()
+  claim if 0 <= at < before.size { after[at] - before[at] <= after.sum() - before.sum() }
+
+  if before.size > 0 {
+    sum_outgrows_item(before[..before.size - 1], after[..after.size - 1], at)
   }
 }

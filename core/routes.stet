@@ -40,7 +40,12 @@ pub fn Routes.new(take direct: List<List<Cost?>>) -> Routes fails NoRoute {
 pub fn Routes.mode_count(self) -> Size { @direct.size }
 
 // The cost of the cheapest chain.
-pub fn Routes.cost(self, from: Size, to: Size) -> Total { @toward[to][from].cost }
+pub fn Routes.cost(self, from: Size, to: Size) -> Total {
+  require from < @mode_count(), to < @mode_count()
+  claim never panics
+
+  @toward[to][from].cost
+}
 
 // The cheapest chain, in the order in which to run it. It's empty if the two modes are the same.
 pub fn Routes.chain(self, from: Size, to: Size) -> List<Link> {
