@@ -88,6 +88,10 @@ pub data Report {
 }
 
 pub fn Switcher.report(self) -> Report {
+  claim @policy.hindsight.is_minimum(result.hindsight)
+  claim result.rounds == @policy.hindsight.seen.size
+  claim result.hindsight <= result.spent_on_work + result.spent_on_switching
+
   Report {
     rounds: @policy.rounds,
     switches: @policy.switches,
