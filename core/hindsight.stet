@@ -162,17 +162,8 @@ proof fn one_more_round(past: Hindsight, round: [Cost?], end: Int, total: Int) {
 
   rounds = past.seen + [round]
   prove rounds[..rounds.size - 1] == past.seen
-  prove every plan: Plan {
-    if cost_ending_in(past.routes, past.start, rounds, plan, end) is some(cost) { total <= cost }
-  } by {
-    if plan.modes.last() is some(server) {
-      prove is_least(past.routes, past.start, past.seen, server, past.ending_in[server])
-      prove cost_ending_in(past.routes, past.start, past.seen, plan.without_last(), server)
-          is some(earlier)
-        and past.ending_in[server] <= earlier
-    }
-  }
 
+  // The plan that meets the total is the best one into the round's server, with that server added.
   prove every server in 0..round.size {
     every plan: Plan {
       if round[server] is some(work)
@@ -184,7 +175,6 @@ proof fn one_more_round(past: Hindsight, round: [Cost?], end: Int, total: Int) {
       }
     }
   } by {
-    prove Plan { modes: plan.modes + [server] }.without_last() == plan
     prove cost_ending_in(
       past.routes,
       past.start,

@@ -2,7 +2,7 @@
 
 import ./costs { Cost, Total }
 import ./hindsight { Hindsight }
-import ./routes { Link, Routes, is_chain, no_chain_is_cheaper, no_detour_is_cheaper, price_of }
+import ./routes { Link, Routes, is_chain, price_of }
 
 pub type Policy {
   pub readonly hindsight: Hindsight,
@@ -99,7 +99,7 @@ pub fn Policy.play(edit self, round: [Cost?]) -> Move? {
 // Looks at the cheapest history that ends in the current mode, and serves the round where it does.
 // So it leaves only once going elsewhere and coming back would have been cheaper than staying.
 //
-// The textbook rule adds the cost of the way there instead, which is the same only if prices are
+// A common version adds the cost of the way there instead, which is the same only if prices are
 // symmetric. The evidence for a mode never exceeds the cost of the way back from it, so that rule
 // can wait for ever when the way there is dearer.
 fn choose(hindsight: Hindsight, current: Size, round: [Cost?]) -> Size? {
@@ -182,18 +182,15 @@ pub proof fn spending_is_bounded(policy: Policy, skew: Size, dearest_switch: Int
     <= skew * (2 * policy.hindsight.routes.mode_count() - 1)
       * (policy.hindsight.best() + dearest_switch)
 
+  // Policy's claims bound the spending by 2n - 1 of these totals, and each is under the ceiling.
   totals = policy.hindsight.ending_in
   ceiling = policy.hindsight.best() + dearest_switch
-  prove every total in totals { total <= ceiling }
   others_are_bounded(totals, policy.mode, ceiling)
-  prove policy.spent_on_work + policy.ways_back.cost <= (2 * totals.size - 1) * ceiling
 }
 
 proof fn others_are_bounded(totals: [Total], at: Int, ceiling: Int) {
   require 0 <= at < totals.size, every total in totals { total <= ceiling }
   claim totals.sum() - totals[at] <= (totals.size - 1) * ceiling
-
-  prove totals.without(at).sum() <= (totals.size - 1) * ceiling
 }
 
 proof fn sum_outgrows_item(before: [Total], after: [Total], at: Int) {

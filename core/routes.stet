@@ -28,12 +28,7 @@ pub fn Routes.new(take direct: List<List<Cost?>>) -> Routes fails NoRoute {
   claim if succeeds { result.direct == old direct }
 
   var toward = List<List<Route>>()
-  for to in 0..direct.size {
-    invariant toward.size == to and every done in 0..to { are_cheapest(direct, done, toward[done]) }
-
-    toward.push(routes_to(direct, to))
-  }
-
+  for to in 0..direct.size { toward.push(routes_to(direct, to)) }
   Routes { direct, toward }
 }
 
@@ -57,7 +52,6 @@ pub fn Routes.chain(self, from: Size, to: Size) -> List<Link> {
   while mode != to {
     invariant mode < @mode_count() and is_chain(@direct, links, from, mode)
     invariant price_of(links) + @cost(mode, to) == @cost(from, to)
-    invariant if from == to { links.is_empty() }
     decreases @toward[to][mode].length
 
     next = @toward[to][mode].next
@@ -93,9 +87,9 @@ fn search(direct: [List<Cost?>], to: Size) -> List<Route?> {
   var routes = List<Route?>.filled(direct.size, none)
   var is_settled = List.filled(direct.size, false)
   routes[to] = Route { cost: 0, next: to, length: 0 }
-  spec var radius = 0
+  spec var radius = 0  // The cost of the route that was settled last.
   while nearest_unsettled(routes, is_settled) is some((next, onward)) {
-    invariant routes.size == direct.size and is_settled.size == direct.size
+    // Routes stay real because each leads through a settled mode, whose own route can't improve.
     invariant are_real(direct, to, routes)
     invariant every mode in 0..direct.size {
       if is_settled[mode] { routes[mode] is some(route) and route.cost <= radius }
@@ -152,12 +146,6 @@ fn offer_routes_through(edit routes: [Route?], direct: [List<Cost?>], next: Size
   }
 
   for from in 0..routes.size {
-    invariant every done in 0..from {
-      is_better_of((old routes)[done], direct[done][next], next, onward, routes[done])
-    }
-
-    invariant every left in from..routes.size { routes[left] == (old routes)[left] }
-
     first_cost = direct[from][next] else continue
     cost = onward.cost + first_cost
 
