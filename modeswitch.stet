@@ -45,11 +45,11 @@ Unservable is Shown {
 // `conversion_cost(from, to)` is the price of converting directly, or none if that can't be done.
 // It's asked once for each direction between two different modes. Every mode has to be reachable
 // from every other by some chain, since a one-way move could strand the program.
-pub fn Switcher.new(
+pub fn Switcher.new<Mode: Owned + Copy + Equal, E>(
   modes: [Mode],
   start: Mode,
-  conversion_cost: fn(Mode, Mode) -> Cost?,
-) -> Switcher<Mode> fails SetupError<Mode> {
+  conversion_cost: fn(Mode, Mode) -> Cost? fails E,
+) -> Switcher<Mode> fails SetupError<Mode> | E {
   for at, mode in modes {
     if modes[..at].has(mode) { fail :repeated_mode(mode) }
   }
@@ -66,8 +66,11 @@ pub fn Switcher.mode(self) -> Mode { @modes[@policy.mode] }
 
 // Decides the next round, and counts it as carried out. `work_cost(mode)` is what the round's work
 // would cost in that mode, or none if the mode can't serve it. It's asked once for each mode. If no
-// mode can serve the round, this fails and changes nothing.
-pub fn Switcher.decide(edit self, work_cost: fn(Mode) -> Cost?) -> Decision<Mode> fails Unservable {
+// mode can serve the round, or `work_cost` fails, this fails and changes nothing.
+pub fn Switcher.decide<Mode: Owned + Copy + Equal, E>(
+  edit self,
+  work_cost: fn(Mode) -> Cost? fails E,
+) -> Decision<Mode> fails Unservable | E {
   round = @modes.map(mode => work_cost(mode))
   move = @policy.play(round) else fail Unservable {}
   conversions = move.chain.map(link => {

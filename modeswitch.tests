@@ -47,6 +47,25 @@ test "a round that no mode can serve is refused, and changes nothing" {
   expect switcher.policy.hindsight.ending_in == fresh.policy.hindsight.ending_in
 }
 
+data NoEstimate {}
+
+test "a cost function's own failure reaches the caller, and the round isn't counted" {
+  expect Switcher.new([1, 2], 1, (from, _) => if from == 1 {
+    5
+  } else {
+    fail NoEstimate {}
+  }) fails NoEstimate {}
+
+  var switcher = starting_in(:sparse)
+  expect switcher.decide(storage => if storage is :dense {
+    fail NoEstimate {}
+  } else {
+    9
+  }) fails NoEstimate {}
+
+  expect switcher.report() == starting_in(:sparse).report()
+}
+
 test "modes can be names" {
   regions: List<Text> = ["east", "west"]
   var switcher = Switcher<Text>.new(regions, "west", (_, _) => 5)
