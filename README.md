@@ -69,6 +69,7 @@ proved of the code in core/, which knows the modes by number.
 - Every switch is a chain of your conversions, at your prices, and no chain is cheaper.
 - A round that costs the same everywhere causes no switch. In fact, a mode that can serve the round
   is only left for one where the round's work is cheaper.
+- Finding the chains and deciding a round always end, even if free conversions form a circle.
 - The spending grows by just the conversions and the work of each decision.
 - If every switch costs the same both ways, the spending is at most
   (2n − 1) × (hindsight + the dearest switch). If a switch can cost up to k times the switch back,

@@ -77,6 +77,7 @@ pub fn Policy.play(edit self, round: [Cost?]) -> Move? {
   claim if result is not none { @hindsight.seen == old @hindsight.seen + [round] }
   claim @hindsight.start == old @hindsight.start
   claim identical(@hindsight.routes, old @hindsight.routes)
+  claim terminates
 
   mode = try choose(@hindsight, @mode, round)
   work_cost = round[mode] else panic("the chosen mode can serve the round")

@@ -26,6 +26,7 @@ pub data NoRoute { from: Size, to: Size }
 pub fn Routes.new(take direct: List<List<Cost?>>) -> Routes fails NoRoute {
   require every row in direct { row.size == direct.size }
   claim if succeeds { result.direct == old direct }
+  claim terminates
 
   var toward = List<List<Route>>()
   for to in 0..direct.size { toward.push(routes_to(direct, to)) }
