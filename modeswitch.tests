@@ -66,6 +66,58 @@ test "a cost function's own failure reaches the caller, and the round isn't coun
   expect switcher.report() == starting_in(:sparse).report()
 }
 
+// A cost function may be slow, or measure something, so that a second answer would differ.
+test "a conversion's cost is asked once for each direction, and never for staying" {
+  var asked = List<(Storage, Storage)>()
+  _ = Switcher<Storage>.new(Storage.all, each(Storage.all), (from, to) => {
+    asked.push((from, to))
+    conversion_cost(from, to)
+  })
+
+  for from in Storage.all {
+    for to in Storage.all {
+      expect asked.count(pair => pair == (from, to)) == if from == to { 0 } else { 1 }
+    }
+  }
+}
+
+test "the work's cost is asked once for each mode, whether it stays, switches or refuses" {
+  var switcher = starting_in(:sparse), asked = List<Storage>()
+  server = each(some(Storage.sparse), :dense, none)
+  served_in = some(
+    switcher.decide(storage => {
+      asked.push(storage)
+      if storage == server { 4 } else { none }
+    }).mode
+  ) catch Unservable {} {
+    none
+  }
+
+  expect served_in == server
+  expect asked.size == Storage.all.size and Storage.all.all(storage => asked.has(storage))
+}
+
+test "a cost function isn't asked again once it has failed" {
+  var calls = 0
+  expect Switcher<Storage>.new(Storage.all, :sparse, (_, _) => {
+    calls += 1
+    if calls == 2 { fail NoEstimate {} }
+    5
+  }) fails NoEstimate {}
+
+  expect calls == 2
+
+  var switcher = starting_in(:sparse)
+  calls = 0
+  expect switcher.decide(_ => {
+    calls += 1
+    if calls == 2 { fail NoEstimate {} }
+    5
+  }) fails NoEstimate {}
+
+  expect calls == 2
+}
+
 test "modes can be names" {
   regions: List<Text> = ["east", "west"]
   var switcher = Switcher<Text>.new(regions, "west", (_, _) => 5)
