@@ -1,23 +1,29 @@
 // Checks every rule in NOTES.md from outside, against a model that shares no code with the package.
 
-import modeswitch { Cost, Decision, Switcher }
+import modeswitch { Cost, Decision, Report, Switcher, Total }
 import random
 
-const impossible = 1 << 50
+const impossible: Total = 1 << 100
 
 type Model {
   prices: List<List<Cost?>>,
-  distance: List<List<Int>>,
+  distance: List<List<Total>>,
   // The cheapest plan that serves its last round in each mode.
-  plans: List<Int>,
+  plans: List<Total>,
   mode: Int,
-  paid: Int = 0,
+  rounds: Int = 0,
   switches: Int = 0,
+  paid_for_work: Total = 0,
+  paid_for_switching: Total = 0,
+}
+
+fn or_impossible(cost: Cost?) -> Total {
+  if cost is some(amount) { amount } else { impossible }
 }
 
 fn Model.new(prices: [List<Cost?>], start: Int) -> Model {
   count = prices.size
-  var distance = prices.map(row => row.map(price => Int(price else impossible)))
+  var distance = prices.map(row => row.map(or_impossible))
   for mode in 0..count { distance[mode][mode] = 0 }
   for via in 0..count {
     for from in 0..count {
@@ -31,14 +37,14 @@ fn Model.new(prices: [List<Cost?>], start: Int) -> Model {
   Model { prices, distance, plans, mode: start }
 }
 
-fn Model.cheapest_way_into(self, mode: Int) -> Int {
+fn Model.cheapest_way_into(self, mode: Int) -> Total {
   List.filled_by(@plans.size, from => @plans[from] + @distance[from][mode]).min() else impossible
 }
 
 fn Model.expected_mode(self, round: [Cost?]) -> Int? {
   modes = List.filled_by(round.size, mode => mode).filter(mode => round[mode] is not none)
   modes.min_by(mode => {
-    work = round[mode] else impossible
+    work = or_impossible(round[mode])
     score = @cheapest_way_into(mode) + work + @distance[mode][@mode]
     (score, mode != @mode, @distance[@mode][mode] + work)
   })
@@ -47,29 +53,57 @@ fn Model.expected_mode(self, round: [Cost?]) -> Int? {
 // Does as the decision says, and checks each step.
 fn Model.obey(edit self, round: [Cost?], decision: Decision<Int>) {
   expect decision.mode == @expected_mode(round) and round[decision.mode] == decision.work_cost
-  expect decision.conversions.sum(step => step.cost) == @distance[@mode][decision.mode]
+  expect decision.conversions.sum(step => Total(step.cost)) == @distance[@mode][decision.mode]
   if round.all(cost => cost == round[0]) { expect decision.conversions.is_empty() }
 
   if decision.mode != @mode { @switches += 1 }
   for step in decision.conversions {
     expect step.from == @mode and @prices[@mode][step.to] == step.cost
-    @paid += step.cost
+    @paid_for_switching += step.cost
     @mode = step.to
   }
 
   expect @mode == decision.mode
-  @paid += decision.work_cost
-  @plans =
-    List.filled_by(round.size, mode => @cheapest_way_into(mode) + (round[mode] else impossible))
+  @rounds += 1
+  @paid_for_work += decision.work_cost
+  @plans = List.filled_by(round.size, mode => @cheapest_way_into(mode) + or_impossible(round[mode]))
+}
+
+fn Model.report(self) -> Report {
+  Report {
+    rounds: @rounds,
+    switches: @switches,
+    spent_on_work: @paid_for_work,
+    spent_on_switching: @paid_for_switching,
+    hindsight: @plans.min() else panic("there's a mode"),
+  }
+}
+
+// Small costs make ties common. Huge ones reach the largest Int, so their sums need more than that.
+type Scale = small | huge | mixed
+
+// Scales an amount of at most 27, which is the most that a price or a round's work is drawn as.
+fn Scale.apply(self, edit rng: random.Rng, amount: Int) -> Cost {
+  match self {
+    :small => amount
+    :huge => amount * (Int.max_value() / 27)
+    :mixed => amount << rng.below(59)
+  }
 }
 
 // A ring of conversions keeps the modes connected, and about half of the others are missing.
-fn random_prices(edit rng: random.Rng, count: Size, is_symmetric: Bool) -> List<List<Cost?>> {
+fn random_prices(
+  edit rng: random.Rng,
+  count: Size,
+  is_symmetric: Bool,
+  scale: Scale,
+) -> List<List<Cost?>> {
   var prices = List.filled(count, List<Cost?>.filled(count, none))
   for from in 0..count {
     for to in 0..count {
       if to != (from + 1) % count and rng.below(2) == 0 { continue }
-      prices[from][to] = rng.below(4) * rng.below(10)
+      amount = rng.below(4) * rng.below(10)
+      prices[from][to] = scale.apply(edit rng, amount)
       if is_symmetric { prices[to][from] = prices[from][to] }
     }
   }
@@ -84,14 +118,45 @@ fn random_round(
   workload: Workload,
   count: Size,
   current: Int,
+  scale: Scale,
 ) -> List<Cost?> {
-  level = rng.below(4)
-  List<Cost?>.filled_by(count, mode => match workload {
-    :scattered => rng.below(20)
-    :level => level
-    :patchy => if rng.below(2) == 0 { none } else { rng.below(20) }
-    :hostile => if mode == current { level } else { 0 }
+  amount = rng.below(4)
+  level = scale.apply(edit rng, amount)
+  List<Cost?>.filled_by(count, mode => {
+    own = rng.below(20)
+    match workload {
+      :scattered => scale.apply(edit rng, own)
+      :level => level
+      :patchy => if rng.below(2) == 0 { none } else { scale.apply(edit rng, own) }
+      :hostile => if mode == current { level } else { 0 }
+    }
   })
+}
+
+fn check_run(seed: u64, count: Size, is_symmetric: Bool, scale: Scale, usual: Workload) {
+  var rng = random.new(seed)
+  prices = random_prices(edit rng, count, is_symmetric, scale)
+  start = rng.below(count)
+  var model = Model.new(prices, start)
+  var switcher =
+    Switcher<Int>.new(List.filled_by(count, mode => mode), start, (from, to) => prices[from][to])
+
+  factor = (2 * count - 1) * if is_symmetric { 1 } else { max(count - 1, 1) }
+  dearest_switch = model.distance.flat_map(row => copy row).max() else panic("there's a mode")
+  for _ in 0..200 {
+    workload = if rng.below(8) == 0 { Workload.all[rng.below(4)] } else { usual }
+    round = random_round(edit rng, workload, count, model.mode, scale)
+    if round.all(cost => cost is none) {
+      expect switcher.decide(mode => round[mode]) fails modeswitch.Unservable {}
+    } else {
+      model.obey(round, switcher.decide(mode => round[mode]))
+    }
+
+    report = switcher.report()
+    expect switcher.mode() == model.mode and report == model.report()
+    expect report.spent() == model.paid_for_work + model.paid_for_switching
+    expect report.hindsight <= report.spent() <= factor * (report.hindsight + dearest_switch)
+  }
 }
 
 type ModeCount = Int where 1 <= it <= 6
@@ -102,27 +167,9 @@ test "a long run keeps every rule" (
   is_symmetric: Bool,
   usual: Workload,
 ) {
-  var rng = random.new(seed)
-  prices = random_prices(edit rng, count, is_symmetric)
-  start = rng.below(count)
-  var model = Model.new(prices, start)
-  var switcher =
-    Switcher<Int>.new(List.filled_by(count, mode => mode), start, (from, to) => prices[from][to])
+  check_run(seed, count, is_symmetric, each(Scale.all), usual)
+}
 
-  factor = (2 * count - 1) * if is_symmetric { 1 } else { max(count - 1, 1) }
-  dearest_switch = model.distance.flat_map(row => copy row).max() else panic("there's a mode")
-  for _ in 0..200 {
-    workload = if rng.below(8) == 0 { Workload.all[rng.below(4)] } else { usual }
-    round = random_round(edit rng, workload, count, model.mode)
-    if round.all(cost => cost is none) {
-      expect switcher.decide(mode => round[mode]) fails modeswitch.Unservable {}
-    } else {
-      model.obey(round, switcher.decide(mode => round[mode]))
-    }
-
-    report = switcher.report()
-    expect switcher.mode() == model.mode and report.switches == model.switches
-    expect report.spent() == model.paid and Int(report.hindsight) == model.plans.min()
-    expect report.hindsight <= report.spent() <= factor * (report.hindsight + dearest_switch)
-  }
+test "so does a run with dozens of modes" {
+  check_run(1, each(8, 17, 65), false, each(Scale.all), each(Workload.hostile, :patchy))
 }
