@@ -129,6 +129,18 @@ test "one mode needs no conversions" {
   expect switcher.decide(_ => 3).mode == 7
 }
 
+test "there's no limit on the modes, or on the length of a chain" {
+  count = each(2, 8, 300)
+  modes = List.filled_by(count, at => 1000 - at)
+  var ring = Switcher<Int>.new(modes, 1000, (from, to) => {
+    if to == from - 1 or to == from + count - 1 { Int.max_value() } else { none }
+  })
+
+  decision = ring.decide(mode => if mode == modes[count - 1] { 0 } else { none })
+  expect decision.conversions.map(step => step.to) == modes[1..]
+  expect ring.report().hindsight == (count - 1) * i128(Int.max_value())
+}
+
 expect Switcher.new([1, 2, 1], 1, (_, _) => 5) fails :repeated_mode(1)
 expect Switcher.new([1, 2], 3, (_, _) => 5) fails :unknown_start(3)
 expect Switcher.new(List<Int>(), 3, (_, _) => 5) fails :unknown_start(3)

@@ -173,3 +173,29 @@ test "a long run keeps every rule" (
 test "so does a run with dozens of modes" {
   check_run(1, each(8, 17, 65), false, each(Scale.all), each(Workload.hostile, :patchy))
 }
+
+// With only four names, a drawn list often repeats one, or leaves out the start.
+type Name = Int where 0 <= it <= 3
+type Names = List<Name> where it.size <= 5
+
+test "a setup is refused only for a true reason" (
+  names: Names,
+  start: Name,
+  has_way: [[Bool; 4]; 4],
+) {
+  price = has_way.map(row => row.map(is_there => if is_there { some(Cost(1)) } else { none }))
+  distance = Model.new(names.map(from => names.map(to => price[from][to])), 0).distance
+  switcher = Switcher<Name>.new(names, start, (from, to) => price[from][to]) catch refusal {
+    expect match refusal {
+      :repeated_mode(name) => names.count(listed => listed == name) > 1
+      :unknown_start(name) => name == start and not names.has(start)
+      :no_route(from, to) =>
+        names.find(from) is some(i) and names.find(to) is some(j) and distance[i][j] == impossible
+    }
+
+    return
+  }
+
+  expect Set.of(names).size == names.size and names.has(start) and switcher.mode() == start
+  expect distance.all(row => not row.has(impossible))
+}
