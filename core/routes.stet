@@ -25,12 +25,24 @@ pub data NoRoute { from: Size, to: Size }
 // Fails unless every mode can be reached from every other.
 pub fn Routes.new(take direct: List<List<Cost?>>) -> Routes fails NoRoute {
   require every row in direct { row.size == direct.size }
+  claim succeeds == is_connected(direct)
   claim if succeeds { result.direct == old direct }
+  claim if fails gap {
+    gap.from < direct.size and gap.to < direct.size and not can_reach(direct, gap.from, gap.to)
+  }
+
   claim terminates
 
   var toward = List<List<Route>>()
   for to in 0..direct.size { toward.push(routes_to(direct, to)) }
-  Routes { direct, toward }
+  routes = Routes { direct, toward }
+  prove every from in 0..routes.mode_count() {
+    every to in 0..routes.mode_count() { can_reach(routes.direct, from, to) }
+  } by {
+    route_is_a_chain(routes, from, from, to, [])
+  }
+
+  routes
 }
 
 pub fn Routes.mode_count(self) -> Size { @direct.size }
@@ -67,8 +79,19 @@ pub fn Routes.chain(self, from: Size, to: Size) -> List<Link> {
 fn routes_to(direct: [List<Cost?>], to: Size) -> List<Route> {
   proved require is_square(direct) and to < direct.size
   claim if succeeds { are_cheapest(direct, to, result) }
+  claim if fails gap {
+    gap.from < direct.size and gap.to == to and not can_reach(direct, gap.from, to)
+  }
 
   found = search(direct, to)
+  prove every from in 0..direct.size {
+    every chain: Chain {
+      if is_chain(direct, chain.links, from, to) { found[from] is not none }
+    }
+  } by {
+    search_misses_no_chain(direct, found, chain.links, from, to)
+  }
+
   var routes = List<Route>()
   for from, route in found {
     invariant routes.size == from and every done in 0..from { found[done] == routes[done] }
@@ -169,6 +192,51 @@ pub spec fn is_chain(direct: [List<Cost?>], links: [Link], from: Int, to: Int) -
 }
 
 pub spec fn price_of(links: [Link]) -> Int { links.sum(link => link.cost) }
+
+// A list of links of any length, for `any` and `every` to range over.
+pub spec data Chain { links: List<Link> }
+
+pub spec fn can_reach(direct: [List<Cost?>], from: Int, to: Int) -> Bool {
+  any chain: Chain { is_chain(direct, chain.links, from, to) }
+}
+
+pub spec fn is_connected(direct: [List<Cost?>]) -> Bool {
+  every from in 0..direct.size {
+    every to in 0..direct.size { can_reach(direct, from, to) }
+  }
+}
+
+// A chain that has got as far as `via` can be finished by following the routes.
+proof fn route_is_a_chain(routes: Routes, from: Size, via: Size, to: Size, links: [Link]) {
+  require via < routes.mode_count(), to < routes.mode_count()
+  require is_chain(routes.direct, links, from, via)
+  claim can_reach(routes.direct, from, to)
+  decreases routes.toward[to][via].length
+
+  next = routes.toward[to][via].next
+  if via == to {
+    prove is_chain(routes.direct, Chain { links }.links, from, to)
+  } else if routes.direct[via][next] is some(cost) {
+    route_is_a_chain(routes, from, next, to, links + [Link { from: via, to: next, cost }])
+  }
+}
+
+// If the search found a route from a chain's end, it found one from its start.
+proof fn search_misses_no_chain(
+  direct: [List<Cost?>],
+  found: [Route?],
+  links: [Link],
+  from: Int,
+  to: Int,
+) {
+  require 0 <= to < found.size, found.size == direct.size, found[to] is not none
+  require every next in 0..direct.size { has_no_shortcut_through(direct, found, next) }
+  claim if is_chain(direct, links, from, to) { 0 <= from < found.size and found[from] is not none }
+
+  if is_chain(direct, links, from, to) and links.last() is some(last) {
+    search_misses_no_chain(direct, found, links[..links.size - 1], from, last.from)
+  }
+}
 
 pub proof fn no_chain_is_cheaper(routes: Routes, links: [Link], from: Size, to: Size) {
   require from < routes.mode_count(), to < routes.mode_count()
