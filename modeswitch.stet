@@ -7,7 +7,7 @@ pub module
 
 import ./core/costs
 import ./core/policy { Policy }
-import ./core/routes { Routes }
+import ./core/routes { Routes, can_reach, is_connected }
 
 // The price of one conversion or of one round's work: an Int that isn't negative, in any one unit.
 pub type Cost = costs.Cost
@@ -17,6 +17,8 @@ pub type Total = costs.Total
 
 // A Mode is any value of yours that can be compared, such as a variant or a Text.
 pub type Switcher<Mode: Owned + Copy + Equal> { modes: List<Mode>, policy: Policy }
+  // The policy knows each mode by its place in the list, so no two places may hold the same one.
+  claim @modes.size == @policy.hindsight.routes.mode_count() and are_distinct(@modes)
 
 // What to do in a round: run the conversions in order, and then do the work in `mode`. There are no
 // conversions if the mode hasn't changed.
@@ -50,6 +52,36 @@ pub fn Switcher.new<Mode: Owned + Copy + Equal, E>(
   start: Mode,
   conversion_cost: fn(Mode, Mode) -> Cost? fails E,
 ) -> Switcher<Mode> fails SetupError<Mode> | E {
+  spec prices = price_table(modes, conversion_cost)
+  spec is_answered = every from in modes {
+    every to in modes { from == to or conversion_cost(from, to) succeeds }
+  }
+
+  // Every valid setup is accepted, and each refusal gives a true reason.
+  claim succeeds
+    == (are_distinct(modes) and modes.has(start) and is_answered and is_connected(prices))
+  claim if fails :repeated_mode(mode) { modes.count_of(mode) > 1 }
+  claim if fails :unknown_start(mode) { mode == start and not modes.has(start) }
+  claim if fails :no_route(from, to) {
+    modes.find(from) is some(i) and modes.find(to) is some(j) and not can_reach(prices, i, j)
+  }
+
+  // The switcher and the planner both begin at `start`, with the caller's own modes and prices.
+  claim if succeeds {
+    result.modes == modes and result.policy.hindsight.routes.direct == prices
+  }
+
+  claim if succeeds {
+    result.mode() == start and modes[result.policy.hindsight.start] == start
+  }
+
+  claim if succeeds {
+    result.report()
+      == Report { rounds: 0, switches: 0, spent_on_work: 0, spent_on_switching: 0, hindsight: 0 }
+  }
+
+  claim terminates
+
   for at, mode in modes {
     if modes[..at].has(mode) { fail :repeated_mode(mode) }
   }
@@ -112,4 +144,24 @@ pub fn Report.regret(self) -> Total { @spent() - @hindsight }
 // The spending as a multiple of the planner's, or none if the planner would have spent nothing.
 pub fn Report.ratio(self) -> F64? {
   if @hindsight == 0 { none } else { F64(@spent()) / F64(@hindsight) }
+}
+
+// The rest of this file is for the claims, and is never compiled.
+
+spec fn are_distinct<Mode: Equal>(modes: [Mode]) -> Bool {
+  every i in 0..modes.size {
+    every j in 0..i { modes[i] != modes[j] }
+  }
+}
+
+// The caller's price for each direct conversion, by the places of its two modes in the list.
+spec fn price_table<Mode: Owned + Copy + Equal, E>(
+  modes: [Mode],
+  conversion_cost: fn(Mode, Mode) -> Cost? fails E,
+) -> [List<Cost?>] {
+  modes.map(from => modes.map(to => if from == to {
+    none
+  } else {
+    conversion_cost(from, to) catch _ { none }
+  }))
 }
