@@ -7,7 +7,9 @@ pub module
 
 import ./core/costs
 import ./core/policy { Policy }
-import ./core/routes { Routes, can_reach, is_connected }
+import ./core/routes {
+  Chain, Link, Routes, can_reach, is_chain, is_connected, no_chain_is_cheaper, price_of,
+}
 
 // The price of one conversion or of one round's work: an Int that isn't negative, in any one unit.
 pub type Cost = costs.Cost
@@ -19,6 +21,12 @@ pub type Total = costs.Total
 pub type Switcher<Mode: Owned + Copy + Equal> { modes: List<Mode>, policy: Policy }
   // The policy knows each mode by its place in the list, so no two places may hold the same one.
   claim @modes.size == @policy.hindsight.routes.mode_count() and are_distinct(@modes)
+  // The modes, the prices and the planner's start stay as the caller gave them.
+  claim every method {
+    @modes == old @modes
+      and identical(@policy.hindsight.routes, old @policy.hindsight.routes)
+      and @policy.hindsight.start == old @policy.hindsight.start
+  }
 
 // What to do in a round: run the conversions in order, and then do the work in `mode`. There are no
 // conversions if the mode hasn't changed.
@@ -103,11 +111,70 @@ pub fn Switcher.decide<Mode: Owned + Copy + Equal, E>(
   edit self,
   work_cost: fn(Mode) -> Cost? fails E,
 ) -> Decision<Mode> fails Unservable | E {
+  spec before = old self
+  spec is_answered = every mode in before.modes { work_cost(mode) succeeds }
+  spec costs = before.modes.map(mode => work_cost(mode) catch _ { none })
+
+  // A round is accepted if any mode can serve it, and one that isn't accepted changes nothing.
+  claim succeeds == (is_answered and costs.any(cost => cost is not none))
+  claim if fails Unservable(_) { is_answered and costs.all(cost => cost is none) }
+  claim if fails { identical(self, before) }
+
+  // The chosen mode can serve the round, at the cost that the caller gave for it.
+  claim if succeeds {
+    @modes.has(result.mode)
+      and @mode() == result.mode
+      and work_cost(result.mode) == result.work_cost
+  }
+
+  // The conversions lead from the last mode to the new one, and no other chain does so for less.
+  claim if succeeds {
+    @is_switch(@links_of(result.conversions), before.mode(), result.mode)
+  }
+
+  claim if succeeds {
+    every other: Chain {
+      if @is_switch(other.links, before.mode(), result.mode) {
+        result.conversions.sum(step => step.cost) <= price_of(other.links)
+      }
+    }
+  }
+
+  // Staying takes no conversions, and a mode that can serve the round is only left for cheaper
+  // work. So a round that costs the same everywhere causes no switch.
+  claim if succeeds {
+    result.conversions.is_empty() == (result.mode == before.mode())
+  }
+
+  claim if succeeds and work_cost(before.mode()) is some(staying) {
+    result.mode == before.mode() or result.work_cost < staying
+  }
+
+  claim if succeeds and costs.all(cost => cost == costs[0]) { result.conversions.is_empty() }
+
+  // The planner is given the caller's own costs, and the report grows by what the decision says.
+  claim if succeeds {
+    @policy.hindsight.seen == before.policy.hindsight.seen + [costs]
+  }
+
+  claim if succeeds { is_charged(before.report(), result, @report()) }
+  claim terminates
+
   round = @modes.map(mode => work_cost(mode))
   move = @policy.play(round) else fail Unservable {}
   conversions = move.chain.map(link => {
     Conversion { from: @modes[link.from], to: @modes[link.to], cost: link.cost }
   })
+
+  prove @links_of(conversions) == move.chain
+  prove conversions.sum(step => step.cost) == price_of(move.chain)
+  prove every other: Chain {
+    if is_chain(@policy.hindsight.routes.direct, other.links, before.policy.mode, move.mode) {
+      price_of(move.chain) <= price_of(other.links)
+    }
+  } by {
+    no_chain_is_cheaper(@policy.hindsight.routes, other.links, before.policy.mode, move.mode)
+  }
 
   Decision { conversions, mode: @modes[move.mode], work_cost: move.work_cost }
 }
@@ -164,4 +231,29 @@ spec fn price_table<Mode: Owned + Copy + Equal, E>(
   } else {
     conversion_cost(from, to) catch _ { none }
   }))
+}
+
+// A mode's place in the list. One that isn't listed gets a number that no conversion has.
+spec fn Switcher.number_of(self, mode: Mode) -> Size { @modes.find(mode) else @modes.size }
+
+spec fn Switcher.links_of(self, conversions: [Conversion<Mode>]) -> [Link] {
+  conversions.map(step => Link {
+    from: @number_of(step.from),
+    to: @number_of(step.to),
+    cost: step.cost,
+  })
+}
+
+// Whether the links lead from one mode to the other, by the caller's conversions at their prices.
+spec fn Switcher.is_switch(self, links: [Link], from: Mode, to: Mode) -> Bool {
+  is_chain(@policy.hindsight.routes.direct, links, @number_of(from), @number_of(to))
+}
+
+// Whether the report has grown by one round, and by just what the decision costs.
+spec fn is_charged<Mode: Owned>(before: Report, decision: Decision<Mode>, after: Report) -> Bool {
+  price = decision.conversions.sum(step => step.cost)
+  after.rounds == before.rounds + 1
+    and after.switches == before.switches + (if decision.conversions.is_empty() { 0 } else { 1 })
+    and after.spent_on_work == before.spent_on_work + decision.work_cost
+    and after.spent_on_switching == before.spent_on_switching + price
 }

@@ -3,7 +3,7 @@
 //
 // It has no "pub module" line, so the package's users can't import it.
 
-import ./modeswitch { Cost, Switcher }
+import ./modeswitch { Cost, Decision, Switcher }
 
 // A cost function's own failure.
 pub data NoEstimate {}
@@ -14,4 +14,11 @@ pub fn new_with_any_costs(
   answers: Map<(Int, Int), Cost?>,
 ) -> Switcher<Int> {
   Switcher<Int>.new(modes, start, (from, to) => answers.get((from, to)) else fail NoEstimate {})
+}
+
+pub fn decide_with_any_costs(
+  edit switcher: Switcher<Int>,
+  answers: Map<Int, Cost?>,
+) -> Decision<Int> {
+  switcher.decide(mode => answers.get(mode) else fail NoEstimate {})
 }
