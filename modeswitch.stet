@@ -6,7 +6,9 @@
 pub module
 
 import ./core/costs
-import ./core/policy { Policy }
+import ./core/policy {
+  Policy, is_every_switch_within, is_skew_at_most, spending_is_bounded, spending_is_bounded_by_skew,
+}
 import ./core/routes {
   Chain, Link, Routes, can_reach, is_chain, is_connected, no_chain_is_cheaper, price_of,
 }
@@ -190,9 +192,33 @@ pub data Report {
 }
 
 pub fn Switcher.report(self) -> Report {
+  spec routes = @policy.hindsight.routes
+  spec count = @modes.size
+
   claim @policy.hindsight.is_minimum(result.hindsight)
   claim result.rounds == @policy.hindsight.seen.size
   claim result.hindsight <= result.spent_on_work + result.spent_on_switching
+
+  // The spending stays within a fixed multiple of the planner's, plus a constant, at any prices.
+  claim every dearest: Total {
+    if is_every_switch_within(routes, dearest) {
+      result.spent_on_work + result.spent_on_switching
+        <= max(count - 1, 1) * (2 * count - 1) * (result.hindsight + dearest)
+    }
+  } by {
+    spending_is_bounded(@policy, dearest)
+  }
+
+  claim every dearest: Total {
+    every skew: Size {
+      if is_every_switch_within(routes, dearest) and is_skew_at_most(routes, skew) {
+        result.spent_on_work + result.spent_on_switching
+          <= skew * (2 * count - 1) * (result.hindsight + dearest)
+      }
+    }
+  } by {
+    spending_is_bounded_by_skew(@policy, skew, dearest)
+  }
 
   Report {
     rounds: @policy.rounds,

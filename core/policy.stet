@@ -3,6 +3,7 @@
 import ./costs { Cost, Total }
 import ./hindsight { Hindsight }
 import ./routes { Link, Routes, is_chain, price_of }
+import ./walks { cost_backward, cost_forward, is_walk, walk_is_bounded, way_round_backward }
 
 pub type Policy {
   pub readonly hindsight: Hindsight,
@@ -11,18 +12,30 @@ pub type Policy {
   pub readonly switches: Int = 0,
   pub readonly spent_on_work: Total = 0,
   pub readonly spent_on_switching: Total = 0,
-  // What the switches would have cost if each had been run backward.
-  ways_back: ProofOnly<Tally> = proof_only(Tally { cost: 0 }),
+  // The starting mode, and then each round's. Only proofs see it.
+  walk: ProofOnly<List<Size>>,
 }
   claim @mode < @hindsight.routes.mode_count() and @rounds == @hindsight.seen.size
+  claim @spent_on_work >= 0
   // The planner could have done what the policy did, so it never looks worse.
   claim @hindsight.ending_in[@mode] <= @spent_on_work + @spent_on_switching
-  // The growth of the work function pays for every move. These two lead to `spending_is_bounded`.
-  claim @spent_on_work + @ways_back.cost + @hindsight.ending_in[@mode]
-    <= 2 * @hindsight.ending_in.sum()
+  // The rest lead to the bounds on spending.
+  claim is_walk(@hindsight.routes, @walk)
+    and @walk[0] == @hindsight.start
+    and @walk[@walk.size - 1] == @mode
+  claim @spent_on_switching == cost_forward(@hindsight.routes, @walk)
+  // The growth of the work function pays for the work, and for the way back from every switch. What
+  // it started at pays for one more switch, from the starting mode to any other.
+  claim every other in 0..@hindsight.routes.mode_count() {
+    @spent_on_work
+        + cost_backward(@hindsight.routes, @walk)
+        + @hindsight.routes.cost(@hindsight.start, other)
+      <= 2 * @hindsight.ending_in.sum() - @hindsight.ending_in[@mode]
+  }
   claim every skew: Size {
     if is_skew_at_most(@hindsight.routes, skew) {
-      @spent_on_work + @spent_on_switching <= skew * (@spent_on_work + @ways_back.cost)
+      @spent_on_work + @spent_on_switching
+        <= skew * (@spent_on_work + cost_backward(@hindsight.routes, @walk))
     }
   }
 
@@ -36,7 +49,7 @@ pub fn Policy.new(take routes: Routes, start: Size) -> Policy {
   claim result.rounds == 0 and result.switches == 0
   claim result.spent_on_work == 0 and result.spent_on_switching == 0
 
-  Policy { hindsight: Hindsight.new(routes, start), mode: start }
+  Policy { hindsight: Hindsight.new(routes, start), mode: start, walk: proof_only([start]) }
 }
 
 // Plays a round, given its cost in each mode. If no mode can serve it, returns none and changes
@@ -87,7 +100,7 @@ pub fn Policy.play(edit self, round: [Cost?]) -> Move? {
   @hindsight.record(round)
   proof sum_outgrows_item(past.ending_in, @hindsight.ending_in, @mode)
   proof sum_outgrows_item(past.ending_in, @hindsight.ending_in, mode)
-  @ways_back = proof_only(Tally { cost: @ways_back.cost + past.routes.cost(mode, @mode) })
+  @walk = proof_only(@walk + [mode])
 
   @rounds += 1
   if mode != @mode { @switches += 1 }
@@ -160,30 +173,58 @@ spec fn is_best_of_first(
   }
 }
 
-spec data Tally { cost: Int }
-
 // Whether no switch costs more than `skew` times the switch back.
-spec fn is_skew_at_most(routes: Routes, skew: Int) -> Bool {
+pub spec fn is_skew_at_most(routes: Routes, skew: Int) -> Bool {
   skew >= 1 and every from in 0..routes.mode_count() {
     every to in 0..routes.mode_count() { routes.cost(from, to) <= skew * routes.cost(to, from) }
   }
 }
 
-// Whatever the rounds are, the spending stays within a fixed multiple of the planner's, plus a
-// constant.
-pub proof fn spending_is_bounded(policy: Policy, skew: Size, dearest_switch: Int) {
-  require is_skew_at_most(policy.hindsight.routes, skew)
-  require every from in 0..policy.hindsight.routes.mode_count() {
-    every to in 0..policy.hindsight.routes.mode_count() {
-      policy.hindsight.routes.cost(from, to) <= dearest_switch
-    }
+pub spec fn is_every_switch_within(routes: Routes, limit: Int) -> Bool {
+  every from in 0..routes.mode_count() {
+    every to in 0..routes.mode_count() { routes.cost(from, to) <= limit }
   }
+}
 
+// Whatever the prices and the rounds are, the spending stays within a fixed multiple of the
+// planner's, plus a constant.
+pub proof fn spending_is_bounded(policy: Policy, dearest_switch: Int) {
+  spec count = policy.hindsight.routes.mode_count()
+
+  require is_every_switch_within(policy.hindsight.routes, dearest_switch)
+
+  claim policy.spent_on_work + policy.spent_on_switching
+    <= max(count - 1, 1) * (2 * count - 1) * (policy.hindsight.best() + dearest_switch)
+
+  walk_is_bounded(policy.hindsight.routes, policy.walk)
+  work_and_way_back_are_bounded(policy, dearest_switch)
+  factor = max(count - 1, 1)
+  way_back = way_round_backward(policy.hindsight.routes, policy.walk)
+  prove policy.spent_on_work >= 0 and way_back >= 0
+  prove policy.spent_on_switching <= factor * way_back
+  prove policy.spent_on_work + policy.spent_on_switching
+    <= factor * (policy.spent_on_work + way_back)
+  prove factor * (policy.spent_on_work + way_back)
+    <= factor * ((2 * count - 1) * (policy.hindsight.best() + dearest_switch))
+}
+
+// The multiple is smaller if the prices aren't too lopsided.
+pub proof fn spending_is_bounded_by_skew(policy: Policy, skew: Size, dearest_switch: Int) {
+  require is_skew_at_most(policy.hindsight.routes, skew)
+  require is_every_switch_within(policy.hindsight.routes, dearest_switch)
   claim policy.spent_on_work + policy.spent_on_switching
     <= skew * (2 * policy.hindsight.routes.mode_count() - 1)
       * (policy.hindsight.best() + dearest_switch)
 
-  // Policy's claims bound the spending by 2n - 1 of these totals, and each is under the ceiling.
+  work_and_way_back_are_bounded(policy, dearest_switch)
+}
+
+proof fn work_and_way_back_are_bounded(policy: Policy, dearest_switch: Int) {
+  require is_every_switch_within(policy.hindsight.routes, dearest_switch)
+  claim policy.spent_on_work + way_round_backward(policy.hindsight.routes, policy.walk)
+    <= (2 * policy.hindsight.routes.mode_count() - 1) * (policy.hindsight.best() + dearest_switch)
+
+  // Policy's claims bound these by 2n - 1 of the totals, and each of those is under the ceiling.
   totals = policy.hindsight.ending_in
   ceiling = policy.hindsight.best() + dearest_switch
   others_are_bounded(totals, policy.mode, ceiling)

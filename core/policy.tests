@@ -71,3 +71,25 @@ test "an adversary can't push the spending past 2n - 1 times the planner's" {
     expect policy.paid() <= (2 * mode_count - 1) * (policy.hindsight.best() + 10)
   }
 }
+
+// Each level of cache costs 10 to build from the one below, and nothing to drop.
+test "nor past the wider bound, when every switch is free one way" {
+  levels = each(2..=6)
+  prices =
+    List.filled_by(levels, from => List<Cost?>.filled_by(levels, to => 10 * max(to - from, 0)))
+  var policy = Policy.new(Routes.new(prices), each(0, levels - 1))
+  here = each(some(Cost(1)), none)
+  for _ in 0..2000 {
+    _ = policy.play(List<Cost?>.filled_by(levels, mode => if mode == policy.mode {
+      here
+    } else {
+      0
+    }))
+
+    dearest_switch = 10 * (levels - 1)
+    expect policy.paid()
+      <= (levels - 1) * (2 * levels - 1) * (policy.hindsight.best() + dearest_switch)
+  }
+
+  expect policy.switches > 100
+}
