@@ -13,6 +13,8 @@ pub fn new_with_any_costs(
   start: Int,
   answers: Map<(Int, Int), Cost?>,
 ) -> Switcher<Int> {
+  claim never panics
+
   Switcher<Int>.new(modes, start, (from, to) => answers.get((from, to)) else fail NoEstimate {})
 }
 

@@ -32,6 +32,7 @@ pub fn Routes.new(take direct: List<List<Cost?>>) -> Routes fails NoRoute {
   }
 
   claim terminates
+  claim never panics
 
   var toward = List<List<Route>>()
   for to in 0..direct.size { toward.push(routes_to(direct, to)) }
@@ -107,6 +108,7 @@ fn search(direct: [List<Cost?>], to: Size) -> List<Route?> {
   proved require is_square(direct) and to < direct.size
   claim are_real(direct, to, result)
   claim every next in 0..direct.size { has_no_shortcut_through(direct, result, next) }
+  claim never panics
 
   var routes = List<Route?>.filled(direct.size, none)
   var is_settled = List.filled(direct.size, false)
@@ -127,6 +129,15 @@ fn search(direct: [List<Cost?>], to: Size) -> List<Route?> {
 
     invariant every mode in 0..direct.size {
       if is_settled[mode] { has_no_shortcut_through(direct, routes, mode) }
+    }
+
+    // A route passes only through settled modes, which keeps its length and its cost from
+    // overflowing.
+    invariant every mode in 0..direct.size {
+      if routes[mode] is some(route) {
+        route.length <= is_settled.count(settled => settled)
+          and route.cost <= route.length * Int.max_value()
+      }
     }
 
     decreases is_settled.count(settled => not settled)
@@ -165,9 +176,12 @@ fn nearest_unsettled(routes: [Route?], is_settled: [Bool]) -> (Size, Route)? {
 // Reroutes each mode for which it's cheaper to convert to `next`, and follow `onward` from there.
 fn offer_routes_through(edit routes: [Route?], direct: [List<Cost?>], next: Size, onward: Route) {
   proved require is_square(direct) and next < direct.size and routes.size == direct.size
+  proved require onward.length < direct.size and 0 <= onward.cost <= onward.length * Int.max_value()
   claim every from in 0..routes.size {
     is_better_of((old routes)[from], direct[from][next], next, onward, routes[from])
   }
+
+  claim never panics
 
   for from in 0..routes.size {
     first_cost = direct[from][next] else continue
