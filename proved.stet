@@ -3,7 +3,7 @@
 //
 // It has no "pub module" line, so the package's users can't import it.
 
-import ./modeswitch { Cost, Decision, Switcher }
+import ./modeswitch { Cost, Decision, Report, Switcher }
 
 // A cost function's own failure.
 pub data NoEstimate {}
@@ -22,5 +22,16 @@ pub fn decide_with_any_costs(
   edit switcher: Switcher<Int>,
   answers: Map<Int, Cost?>,
 ) -> Decision<Int> {
+  // Beyond these limits, a total could overflow.
+  proved require switcher.report().rounds < Int.max_value()
+  proved require switcher.report().spent_on_work + switcher.report().spent_on_switching <= 1 << 126
+  claim never panics
+
   switcher.decide(mode => answers.get(mode) else fail NoEstimate {})
+}
+
+pub fn read_any_switcher(switcher: Switcher<Int>) -> (Int, Report) {
+  claim never panics
+
+  (switcher.mode(), switcher.report())
 }

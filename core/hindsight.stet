@@ -15,6 +15,7 @@ pub type Hindsight {
   claim @ending_in.size == @routes.mode_count() and @start < @ending_in.size
   claim every end, total in @ending_in { is_least(@routes, @start, @seen, end, total) }
   claim are_within_a_switch(@routes, @ending_in)
+  claim every total in @ending_in { total >= 0 }
 
 pub fn Hindsight.new(take routes: Routes, start: Size) -> Hindsight {
   require start < routes.mode_count()

@@ -16,7 +16,7 @@ pub type Policy {
   walk: ProofOnly<List<Size>>,
 }
   claim @mode < @hindsight.routes.mode_count() and @rounds == @hindsight.seen.size
-  claim @spent_on_work >= 0
+  claim @spent_on_work >= 0 and 0 <= @switches <= @rounds
   // The planner could have done what the policy did, so it never looks worse.
   claim @hindsight.ending_in[@mode] <= @spent_on_work + @spent_on_switching
   // The rest lead to the bounds on spending.

@@ -16,6 +16,9 @@ pub type Routes {
 }
   claim is_square(@direct) and @toward.size == @direct.size
   claim every to, routes in @toward { are_cheapest(@direct, to, routes) }
+  claim every routes in @toward {
+    every route in routes { route.cost <= @direct.size * Int.max_value() }
+  }
 
 // One conversion of a chain.
 pub data Link { from: Size, to: Size, cost: Cost }
@@ -51,6 +54,7 @@ pub fn Routes.mode_count(self) -> Size { @direct.size }
 // The cost of the cheapest chain.
 pub fn Routes.cost(self, from: Size, to: Size) -> Total {
   require from < @mode_count(), to < @mode_count()
+  claim 0 <= result <= @mode_count() * Int.max_value()
   claim never panics
 
   @toward[to][from].cost
@@ -61,6 +65,8 @@ pub fn Routes.chain(self, from: Size, to: Size) -> List<Link> {
   require from < @mode_count(), to < @mode_count()
   claim is_chain(@direct, result, from, to) and price_of(result) == @cost(from, to)
   claim result.is_empty() == (from == to)
+  claim every link in result { link.from < @mode_count() and link.to < @mode_count() }
+  claim never panics
 
   var links = List<Link>(), mode = from
   while mode != to {
@@ -80,6 +86,10 @@ pub fn Routes.chain(self, from: Size, to: Size) -> List<Link> {
 fn routes_to(direct: [List<Cost?>], to: Size) -> List<Route> {
   proved require is_square(direct) and to < direct.size
   claim if succeeds { are_cheapest(direct, to, result) }
+  claim if succeeds {
+    every route in result { route.cost <= direct.size * Int.max_value() }
+  }
+
   claim if fails gap {
     gap.from < direct.size and gap.to == to and not can_reach(direct, gap.from, to)
   }
@@ -108,6 +118,10 @@ fn search(direct: [List<Cost?>], to: Size) -> List<Route?> {
   proved require is_square(direct) and to < direct.size
   claim are_real(direct, to, result)
   claim every next in 0..direct.size { has_no_shortcut_through(direct, result, next) }
+  claim every found in result {
+    if found is some(route) { route.cost <= direct.size * Int.max_value() }
+  }
+
   claim never panics
 
   var routes = List<Route?>.filled(direct.size, none)
