@@ -20,7 +20,10 @@ pub type Cost = costs.Cost
 pub type Total = costs.Total
 
 // A Mode is any value of yours that can be compared, such as a variant or a Text.
-pub type Switcher<Mode: Owned + Copy + Equal> { modes: List<Mode>, policy: Policy }
+pub type Switcher<Mode: Owned + Copy + Equal> {
+  internal readonly modes: List<Mode>,
+  policy: Policy,
+}
   // The policy knows each mode by its place in the list, so no two places may hold the same one.
   claim @modes.size == @policy.hindsight.routes.mode_count() and are_distinct(@modes)
   // The modes, the prices and the planner's start stay as the caller gave them.

@@ -35,3 +35,21 @@ pub fn read_any_switcher(switcher: Switcher<Int>) -> (Int, Report) {
 
   (switcher.mode(), switcher.report())
 }
+
+// Returns the modes that a round asks about, even if it's then refused. Each is asked about once.
+pub fn questions_in_round(edit switcher: Switcher<Int>, answers: Map<Int, Cost>) -> List<Int> {
+  claim result == switcher.modes
+
+  spec modes = switcher.modes
+  var asked = List<Int>()
+  _ = switcher.decide(mode => {
+    invariant asked == modes[..asked.size]
+
+    asked.push(mode)
+    answers.get(mode)
+  }) catch _ {
+    return asked
+  }
+
+  asked
+}

@@ -138,8 +138,14 @@ fn check_run(seed: u64, count: Size, is_symmetric: Bool, scale: Scale, usual: Wo
   prices = random_prices(edit rng, count, is_symmetric, scale)
   start = rng.below(count)
   var model = Model.new(prices, start)
-  var switcher =
-    Switcher<Int>.new(List.filled_by(count, mode => mode), start, (from, to) => prices[from][to])
+  var asked = Set<(Int, Int)>()
+  var switcher = Switcher<Int>.new(List.filled_by(count, mode => mode), start, (from, to) => {
+    expect from != to and not asked.has((from, to))
+    _ = asked.add((from, to))
+    prices[from][to]
+  })
+
+  expect asked.size == count * (count - 1)
 
   factor = (2 * count - 1) * if is_symmetric { 1 } else { max(count - 1, 1) }
   dearest_switch = model.distance.flat_map(row => copy row).max() else panic("there's a mode")
