@@ -40,11 +40,8 @@ pub fn read_any_switcher(switcher: Switcher<Int>) -> (Int, Report) {
 pub fn questions_in_round(edit switcher: Switcher<Int>, answers: Map<Int, Cost>) -> List<Int> {
   claim result == switcher.modes
 
-  spec modes = switcher.modes
   var asked = List<Int>()
   _ = switcher.decide(mode => {
-    invariant asked == modes[..asked.size]
-
     asked.push(mode)
     answers.get(mode)
   }) catch _ {

@@ -198,14 +198,6 @@ pub proof fn spending_is_bounded(policy: Policy, dearest_switch: Int) {
 
   walk_is_bounded(policy.hindsight.routes, policy.walk)
   work_and_way_back_are_bounded(policy, dearest_switch)
-  factor = max(count - 1, 1)
-  way_back = way_round_backward(policy.hindsight.routes, policy.walk)
-  prove policy.spent_on_work >= 0 and way_back >= 0
-  prove policy.spent_on_switching <= factor * way_back
-  prove policy.spent_on_work + policy.spent_on_switching
-    <= factor * (policy.spent_on_work + way_back)
-  prove factor * (policy.spent_on_work + way_back)
-    <= factor * ((2 * count - 1) * (policy.hindsight.best() + dearest_switch))
 }
 
 // The multiple is smaller if the prices aren't too lopsided.

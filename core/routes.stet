@@ -242,9 +242,7 @@ proof fn route_is_a_chain(routes: Routes, from: Size, via: Size, to: Size, links
   decreases routes.toward[to][via].length
 
   next = routes.toward[to][via].next
-  if via == to {
-    prove is_chain(routes.direct, Chain { links }.links, from, to)
-  } else if routes.direct[via][next] is some(cost) {
+  if via != to and routes.direct[via][next] is some(cost) {
     route_is_a_chain(routes, from, next, to, links + [Link { from: via, to: next, cost }])
   }
 }

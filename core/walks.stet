@@ -116,7 +116,11 @@ proof fn each_step_costs_one_way_round(routes: Routes, walk: [Size]) {
     no_detour_is_cheaper(routes, first, mode, previous)
     no_detour_is_cheaper(routes, mode, previous, first)
     no_detour_is_cheaper(routes, previous, first, mode)
+
+    // One more mode never makes the way round backward cheaper.
     prove way_round_backward(routes, walk[..last]) <= way_round_backward(routes, walk)
+
+    // It adds at most a trip there and back to the way forward, which the way backward covers.
     prove way_round_forward(routes, walk)
       <= way_round_forward(routes, walk[..last]) + way_round_backward(routes, walk)
   }
