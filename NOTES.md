@@ -16,7 +16,10 @@
 4. A round that costs the same everywhere causes no switch.
 5. The spending that's reported is just what I was told to pay, and a refused round changes nothing.
 6. I'm never left thrashing, or stuck in a bad mode: my spending stays within a fixed multiple of
-   the planner's, plus a constant.
+   the planner's, plus a constant, even if a switch is free one way.
+7. A valid setup is never refused, however many modes it has, and a refusal gives a true reason.
+8. My cost functions are asked once for each direction at setup, and once for each mode in a round,
+   and not again after they fail.
 
 ## Other rules
 - In a round, the switch comes first, and all of the work is then done in the new mode.

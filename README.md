@@ -59,29 +59,46 @@ rounds there are. bench/main.stet measured these times:
 | 1,000 | 6 s | 3 ms |
 
 ## What's proved
-These hold for any number of modes, any costs and any rounds, on every call that returns. They're
-proved of the code in core/, which knows the modes by number.
+These are proved of the calls that you make, for any number of modes, any costs and any rounds.
 
-- The hindsight figure is the exact minimum: some plan for the rounds seen costs that much, and none
-  costs less. It's never more than what was spent.
+- A setup is accepted unless a mode is repeated, `start` isn't listed, some mode can't be reached
+  from another, or your cost function fails. The reason that a `SetupError` gives is true.
+- The hindsight figure is the exact minimum, at the costs that you gave: some plan for the rounds
+  seen costs that much, and none costs less. It's never more than what was spent.
 - A mode that can't serve the round is never chosen. A round is refused only if no mode can serve
-  it, and then nothing changes.
+  it or your cost function fails, and then nothing changes.
 - Every switch is a chain of your conversions, at your prices, and no chain is cheaper.
 - A round that costs the same everywhere causes no switch. In fact, a mode that can serve the round
   is only left for one where the round's work is cheaper.
-- Finding the chains and deciding a round always end, even if free conversions form a circle.
-- The spending grows by just the conversions and the work of each decision.
-- If every switch costs the same both ways, the spending is at most
-  (2n − 1) × (hindsight + the dearest switch). If a switch can cost up to k times the switch back,
-  for a whole k up to 2^56, it's at most k times that.
+- The report's counts and spending start at zero, and grow by just what each decision says.
+- With n modes, the spending is at most k × (2n − 1) × (hindsight + the dearest switch), where a
+  switch is priced by its cheapest chain. Each of these gives a k:
+
+  | If | k |
+  |-|-|
+  | Every switch costs the same both ways, or there's one mode | 1 |
+  | No switch costs more than a whole multiple of the switch back, up to 2^56 | that multiple |
+  | There are two modes or more, at any prices, even free one way | n − 1 |
+
+- `decide` asks about each mode just once, unless your cost function fails.
+- `new` and `decide` always end, even if free conversions form a circle. They don't panic, and nor
+  do `mode` and `report`. For `decide`, that's until 2^63 − 1 rounds or 2^126 units of spending,
+  past which an overflow is checked at run time.
+
+### Where the proofs stop
+- They take your cost function to be a table of answers, any of which may be none or a failure.
+  proved.stet passes such tables. So they don't cover a function that panics, never ends or has
+  effects, as one that reads a clock does.
+- They're for modes that are Ints. The code is the same for other types, and only copies and
+  compares them, but it needs each mode to equal itself, which a NaN doesn't.
+- They assume that memory doesn't run out.
 
 ## What's only tested
-- Turning your modes into numbers and back, copying the spending into the report, and `spent()`,
-  `regret()` and `ratio()`.
-- That a setup is refused for just the three reasons above.
-- Which mode wins a tie that the current mode isn't in.
-- That however lopsided the prices are, even free one way, the bound holds with n − 1 in place of k,
-  for two modes or more.
-- That valid calls don't panic. Some indexes and sums are checked at run time.
+- Modes that are variants or Texts.
+- That `new` asks about each direction just once, and that a cost function isn't asked again after
+  it fails. Also that its failure reaches you as it was.
+- Which mode is chosen, beyond the rules above, such as who wins a tie. NOTES.md has the rule.
+- `spent()`, `regret()`, `ratio()` and the wording of the failures.
 
-tests/model.tests also checks the rules through the public calls, against an independent model.
+tests/model.tests also checks the rules through the public calls, against an independent model, with
+up to 65 modes and costs near the largest Int.
