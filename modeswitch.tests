@@ -124,6 +124,26 @@ test "modes can be names" {
   expect switcher.decide(region => if region == "east" { 0 } else { 11 }).mode == "east"
 }
 
+const nan = 0.0 / 0.0
+
+test "a mode that doesn't equal itself is refused, before any price is asked" {
+  var calls = 0
+  modes = each<List<F64>>([0.5, nan], [0.5, nan, nan])
+  expect Switcher<F64>.new(modes, 0.5, (_, _) => {
+    calls += 1
+    5
+  }) fails _
+
+  expect calls == 0
+}
+
+test "a listed start isn't said to be missing" {
+  _ = Switcher<F64>.new([0.5, nan], nan, (_, _) => 5) catch refusal {
+    expect refusal is not :unknown_start(_)
+    return
+  }
+}
+
 test "one mode needs no conversions" {
   var switcher = Switcher.new([7], 7, (_, _) => panic("there's nothing to convert to"))
   expect switcher.decide(_ => 3).mode == 7
