@@ -24,11 +24,11 @@ pub type Switcher<Mode: Owned + Copy + Equal> {
   internal readonly modes: List<Mode>,
   policy: Policy,
 }
-  // The policy knows each mode by its place in the list, so no two places may hold the same one.
+  // The policy knows each mode by its place in the list, so each has to match that place alone.
   claim @modes.size == @policy.hindsight.routes.mode_count() and are_distinct(@modes)
   // The modes, the prices and the planner's start stay as the caller gave them.
   claim every method {
-    @modes == old @modes
+    identical(@modes, old @modes)
       and identical(@policy.hindsight.routes, old @policy.hindsight.routes)
       and @policy.hindsight.start == old @policy.hindsight.start
   }
@@ -73,15 +73,18 @@ pub fn Switcher.new<Mode: Owned + Copy + Equal, E>(
   // Every valid setup is accepted, and each refusal gives a true reason.
   claim succeeds
     == (are_distinct(modes) and modes.has(start) and is_answered and is_connected(prices))
-  claim if fails :repeated_mode(mode) { modes.count_of(mode) > 1 }
-  claim if fails :unknown_start(mode) { mode == start and not modes.has(start) }
+  claim if fails :repeated_mode(mode) { modes.count(listed => listed == mode) > 1 }
+  claim if fails :unknown_start(mode) {
+    identical(mode, start) and not modes.has(start) and modes.count_of(start) == 0
+  }
+
   claim if fails :no_route(from, to) {
     modes.find(from) is some(i) and modes.find(to) is some(j) and not can_reach(prices, i, j)
   }
 
   // The switcher and the planner both begin at `start`, with the caller's own modes and prices.
   claim if succeeds {
-    result.modes == modes and result.policy.hindsight.routes.direct == prices
+    identical(result.modes, modes) and result.policy.hindsight.routes.direct == prices
   }
 
   claim if succeeds {
@@ -244,9 +247,10 @@ pub fn Report.ratio(self) -> F64? {
 
 // The rest of this file is for the claims, and is never compiled.
 
+// Whether `==` tells the modes apart: each equals itself, and no other.
 spec fn are_distinct<Mode: Equal>(modes: [Mode]) -> Bool {
   every i in 0..modes.size {
-    every j in 0..i { modes[i] != modes[j] }
+    modes[i] == modes[i] and every j in 0..i { modes[i] != modes[j] }
   }
 }
 

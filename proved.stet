@@ -22,9 +22,7 @@ pub fn decide_with_any_costs(
   edit switcher: Switcher<Int>,
   answers: Map<Int, Cost?>,
 ) -> Decision<Int> {
-  // Beyond these limits, a total could overflow.
-  proved require switcher.report().rounds < Int.max_value()
-  proved require switcher.report().spent_on_work + switcher.report().spent_on_switching <= 1 << 126
+  proved require has_room(switcher.report())
   claim never panics
 
   switcher.decide(mode => answers.get(mode) else fail NoEstimate {})
@@ -34,6 +32,30 @@ pub fn read_any_switcher(switcher: Switcher<Int>) -> (Int, Report) {
   claim never panics
 
   (switcher.mode(), switcher.report())
+}
+
+// A generic function is also proved only for the types that the package gives it. Floats are the
+// awkward ones, since a NaN doesn't equal itself, and 0 equals -0.
+pub fn new_with_float_modes(
+  modes: [F64],
+  start: F64,
+  answers: Map<(u64, u64), Cost?>,
+) -> Switcher<F64> {
+  claim never panics
+
+  Switcher<F64>.new(modes, start, (from, to) => {
+    answers.get((from.bits(), to.bits())) else fail NoEstimate {}
+  })
+}
+
+pub fn decide_with_float_modes(
+  edit switcher: Switcher<F64>,
+  answers: Map<u64, Cost?>,
+) -> Decision<F64> {
+  proved require has_room(switcher.report())
+  claim never panics
+
+  switcher.decide(mode => answers.get(mode.bits()) else fail NoEstimate {})
 }
 
 // Returns the modes that a round asks about, even if it's then refused. Each is asked about once.
@@ -49,4 +71,9 @@ pub fn questions_in_round(edit switcher: Switcher<Int>, answers: Map<Int, Cost>)
   }
 
   asked
+}
+
+// Beyond these limits, one more round could overflow a total.
+spec fn has_room(report: Report) -> Bool {
+  report.rounds < Int.max_value() and report.spent_on_work + report.spent_on_switching <= 1 << 126
 }
