@@ -38,15 +38,17 @@ It stays sparse for four rounds, converts for the fifth, and ends with
 
 | Call | What it does |
 |-|-|
-| `Switcher.new(modes, start, conversion_cost)` | `conversion_cost(from, to)` is the price of a direct conversion, or none if there isn't one. Fails with a `SetupError` if a mode is repeated, `start` isn't listed, or some mode can't be reached from another. |
+| `Switcher.new(modes, start, conversion_cost)` | `conversion_cost(from, to)` is the price of a direct conversion, or none if there isn't one. Fails with a `SetupError` if a mode is repeated or doesn't equal itself, `start` isn't listed, or some mode can't be reached from another. |
 | `decide(work_cost)` | Returns the `conversions` to run, in order, and then the `mode` to work in and its `work_cost`. The switcher takes it that you do so. Fails with `Unservable` if no mode can serve the round. |
 | `mode()` | Returns the current mode. |
 | `report()` | Returns `rounds`, `switches`, `spent_on_work`, `spent_on_switching` and `hindsight`, with `spent()`, `regret()` and `ratio()`. |
 
-A mode is any value that has `==`, such as a variant, a number or a Text. A cost is an Int from 0 up,
-in one unit of your choice, and totals have 128 bits. A negative cost panics, so check one that comes
-from outside, as in `Cost.of(n) else fail BadCost {}`. Your failure passes through, and the round
-isn't counted.
+A mode is any value that has `==`, such as a variant, a number or a Text. One that holds a NaN doesn't
+equal itself, so it's refused.
+
+A cost is an Int from 0 up, in one unit of your choice, and totals have 128 bits. A negative cost
+panics, so check one that comes from outside, as in `Cost.of(n) else fail BadCost {}`. Your failure
+passes through, and the round isn't counted.
 
 With n modes, making a switcher takes n³ steps, and a round takes n². Memory is n², however many
 rounds there are. bench/main.stet measured these times:
@@ -61,8 +63,9 @@ rounds there are. bench/main.stet measured these times:
 ## What's proved
 These are proved of the calls that you make, for any number of modes, any costs and any rounds.
 
-- A setup is accepted unless a mode is repeated, `start` isn't listed, some mode can't be reached
-  from another, or your cost function fails. The reason that a `SetupError` gives is true.
+- A setup is accepted unless a mode is repeated or doesn't equal itself, `start` isn't listed, some
+  mode can't be reached from another, or your cost function fails. The reason that a `SetupError`
+  gives is true.
 - The hindsight figure is the exact minimum, at the costs that you gave: some plan for the rounds
   seen costs that much, and none costs less. It's never more than what was spent.
 - A mode that can't serve the round is never chosen. A round is refused only if no mode can serve
@@ -89,8 +92,8 @@ These are proved of the calls that you make, for any number of modes, any costs 
 - They take your cost function to be a table of answers, any of which may be none or a failure.
   proved.stet passes such tables. So they don't cover a function that panics, never ends or has
   effects, as one that reads a clock does.
-- They're for modes that are Ints. The code is the same for other types, and only copies and
-  compares them, but it needs each mode to equal itself, which a NaN doesn't.
+- They're for modes that are Ints or F64s. The code is the same for other types, and only copies and
+  compares them.
 - They assume that memory doesn't run out.
 
 ## What's only tested

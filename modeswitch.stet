@@ -19,7 +19,7 @@ pub type Cost = costs.Cost
 // A sum of costs, which is an i128 so that it can't overflow.
 pub type Total = costs.Total
 
-// A Mode is any value of yours that can be compared, such as a variant or a Text.
+// A Mode is any value of yours that equals itself, such as a variant or a Text, but not a NaN.
 pub type Switcher<Mode: Owned + Copy + Equal> {
   internal readonly modes: List<Mode>,
   policy: Policy,
@@ -39,11 +39,16 @@ pub data Decision<Mode: Owned> { conversions: List<Conversion<Mode>>, mode: Mode
 
 pub data Conversion<Mode: Owned> { from: Mode, to: Mode, cost: Cost }
 
-pub type SetupError<Mode: Owned> = repeated_mode(Mode) | unknown_start(Mode) | no_route(Mode, Mode)
+pub type SetupError<Mode: Owned> =
+  | unequal_to_itself(Mode)
+  | repeated_mode(Mode)
+  | unknown_start(Mode)
+  | no_route(Mode, Mode)
 
 SetupError<Mode: Owned + Shown> is Shown {
   fn text(self) -> Text {
     match self {
+      :unequal_to_itself(mode) => "the mode {mode} doesn't equal itself"
       :repeated_mode(mode) => "the mode {mode} is listed twice"
       :unknown_start(mode) => "the starting mode {mode} isn't one of the modes"
       :no_route(from, to) => "no chain of conversions leads from {from} to {to}"
@@ -73,6 +78,7 @@ pub fn Switcher.new<Mode: Owned + Copy + Equal, E>(
   // Every valid setup is accepted, and each refusal gives a true reason.
   claim succeeds
     == (are_distinct(modes) and modes.has(start) and is_answered and is_connected(prices))
+  claim if fails :unequal_to_itself(mode) { mode != mode and modes.count_of(mode) > 0 }
   claim if fails :repeated_mode(mode) { modes.count(listed => listed == mode) > 1 }
   claim if fails :unknown_start(mode) {
     identical(mode, start) and not modes.has(start) and modes.count_of(start) == 0
@@ -99,6 +105,8 @@ pub fn Switcher.new<Mode: Owned + Copy + Equal, E>(
   claim terminates
 
   for at, mode in modes {
+    // Nobody could recognize such a mode in a decision, or notice that it's listed twice.
+    if mode != mode { fail :unequal_to_itself(mode) }
     if modes[..at].has(mode) { fail :repeated_mode(mode) }
   }
 

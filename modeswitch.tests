@@ -132,16 +132,20 @@ test "a mode that doesn't equal itself is refused, before any price is asked" {
   expect Switcher<F64>.new(modes, 0.5, (_, _) => {
     calls += 1
     5
-  }) fails _
+  }) fails :unequal_to_itself(_)
 
   expect calls == 0
 }
 
-test "a listed start isn't said to be missing" {
-  _ = Switcher<F64>.new([0.5, nan], nan, (_, _) => 5) catch refusal {
-    expect refusal is not :unknown_start(_)
-    return
-  }
+test "a start is said to be missing only if it isn't listed" {
+  expect Switcher<F64>.new([0.5, nan], nan, (_, _) => 5) fails :unequal_to_itself(_)
+  expect Switcher<F64>.new([0.5, 0.75], nan, (_, _) => 5) fails :unknown_start(_)
+}
+
+test "other floats can be modes" {
+  var switcher = Switcher<F64>.new([0.0, F64.infinity()], -0.0, (_, _) => 5)
+  expect switcher.decide(limit => if limit == 0.0 { 11 } else { 0 }).mode == F64.infinity()
+  expect Switcher<F64>.new([0.0, -0.0], 0.0, (_, _) => 5) fails :repeated_mode(_)
 }
 
 test "one mode needs no conversions" {
@@ -167,6 +171,7 @@ expect Switcher.new(List<Int>(), 3, (_, _) => 5) fails :unknown_start(3)
 expect Switcher.new([1, 2], 1, (from, _) => if from == 1 { 5 } else { none }) fails :no_route(2, 1)
 
 test "failures say what's wrong" {
+  expect "{SetupError<F64>.unequal_to_itself(nan)}" == "the mode NaN doesn't equal itself"
   expect "{SetupError<Storage>.repeated_mode(:dense)}" == "the mode dense is listed twice"
   expect "{SetupError<Int>.unknown_start(3)}" == "the starting mode 3 isn't one of the modes"
   expect "{SetupError<Int>.no_route(2, 1)}" == "no chain of conversions leads from 2 to 1"

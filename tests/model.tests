@@ -193,6 +193,7 @@ test "a setup is refused only for a true reason" (
   distance = Model.new(names.map(from => names.map(to => price[from][to])), 0).distance
   switcher = Switcher<Name>.new(names, start, (from, to) => price[from][to]) catch refusal {
     expect match refusal {
+      :unequal_to_itself(_) => false
       :repeated_mode(name) => names.count(listed => listed == name) > 1
       :unknown_start(name) => name == start and not names.has(start)
       :no_route(from, to) =>
