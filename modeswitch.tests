@@ -191,6 +191,28 @@ test "the report sets the spending beside the planner's" {
   expect report.spent() == 32 and report.regret() == 16 and report.ratio() == 2.0
 }
 
+test "the regret is the difference, and the ratio keeps its fraction" {
+  // At the larger scale, the totals are beyond the range of an Int.
+  scale = each(Total(1), Total(1) << 100)
+  report = Report {
+    rounds: 3,
+    switches: 1,
+    spent_on_work: 7 * scale,
+    spent_on_switching: 4 * scale,
+    hindsight: 4 * scale,
+  }
+
+  expect report.spent() == 11 * scale and report.regret() == 7 * scale and report.ratio() == 2.75
+}
+
+test "there's regret but no ratio if the planner would have spent nothing" {
+  // The planner leaves at once for free, but the switcher weighs the way back.
+  var switcher = Switcher<Int>.new([0, 1], 0, (from, _) => if from == 0 { 0 } else { 100 })
+  _ = switcher.decide(mode => if mode == 0 { 3 } else { 0 })
+  report = switcher.report()
+  expect report.hindsight == 0 and report.regret() == 3 and report.ratio() is none
+}
+
 test "before any round, nothing is spent and there's no ratio" {
   report = starting_in(:dense).report()
   expect report.spent() == 0 and report.hindsight == 0 and report.ratio() is none

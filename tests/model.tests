@@ -161,6 +161,14 @@ fn check_run(seed: u64, count: Size, is_symmetric: Bool, scale: Scale, usual: Wo
     report = switcher.report()
     expect switcher.mode() == model.mode and report == model.report()
     expect report.spent() == model.paid_for_work + model.paid_for_switching
+    expect report.hindsight + report.regret() == report.spent()
+    if report.ratio() is some(ratio) {
+      spent = F64(report.spent())
+      expect (ratio * F64(report.hindsight) - spent).abs() <= 2.0 * F64.epsilon() * spent
+    } else {
+      expect report.hindsight == 0
+    }
+
     expect report.hindsight <= report.spent() <= factor * (report.hindsight + dearest_switch)
   }
 }
