@@ -70,6 +70,8 @@ These are proved of the calls that you make, for any number of modes, any costs 
   seen costs that much, and none costs less. It's never more than what was spent.
 - A mode that can't serve the round is never chosen. A round is refused only if no mode can serve
   it or your cost function fails, and then nothing changes.
+- The mode that's chosen is the one that the work function algorithm picks, even in a tie. NOTES.md
+  has the rule.
 - Every switch is a chain of your conversions, at your prices, and no chain is cheaper.
 - A round that costs the same everywhere causes no switch. In fact, a mode that can serve the round
   is only left for one where the round's work is cheaper.
@@ -100,7 +102,6 @@ These are proved of the calls that you make, for any number of modes, any costs 
 - Modes that are variants or Texts.
 - That `new` asks about each direction just once, and that a cost function isn't asked again after
   it fails. Also that its failure reaches you as it was.
-- Which mode is chosen, beyond the rules above, such as who wins a tie. NOTES.md has the rule.
 - `spent()`, `regret()`, `ratio()` and the wording of the failures.
 
 tests/model.tests also checks the rules through the public calls, against an independent model, with

@@ -7,7 +7,8 @@ pub module
 
 import ./core/costs
 import ./core/policy {
-  Policy, is_every_switch_within, is_skew_at_most, spending_is_bounded, spending_is_bounded_by_skew,
+  Policy, is_best_of_first, is_every_switch_within, is_skew_at_most, spending_is_bounded,
+  spending_is_bounded_by_skew,
 }
 import ./core/routes {
   Chain, Link, Routes, can_reach, is_chain, is_connected, no_chain_is_cheaper, price_of,
@@ -141,6 +142,11 @@ pub fn Switcher.decide<Mode: Owned + Copy + Equal, E>(
     @modes.has(result.mode)
       and @mode() == result.mode
       and work_cost(result.mode) == result.work_cost
+  }
+
+  // It's the one that the work function algorithm picks, from all of the modes.
+  claim if succeeds {
+    is_best_of_first(before.policy.hindsight, before.policy.mode, costs, costs.size, @policy.mode)
   }
 
   // The conversions lead from the last mode to the new one, and no other chain does so for less.

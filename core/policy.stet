@@ -62,6 +62,11 @@ pub fn Policy.play(edit self, round: [Cost?]) -> Move? {
   claim if result is none { identical(self, old self) }
   claim if result is some(move) { move.mode == @mode and round[@mode] == move.work_cost }
 
+  // The mode is chosen by the histories as they were before this round.
+  claim if result is not none {
+    is_best_of_first(old @hindsight, old @mode, round, round.size, @mode)
+  }
+
   // The switch follows a chain at the routes' cost, which `no_chain_is_cheaper` shows is the least.
   claim if result is some(move) {
     is_chain(@hindsight.routes.direct, move.chain, old @mode, @mode)
@@ -128,6 +133,7 @@ fn choose(hindsight: Hindsight, current: Size, round: [Cost?]) -> Size? {
     invariant if best is some(leader) {
       is_best_of_first(hindsight, current, round, mode, leader.mode)
         and hindsight.score(round, leader.mode, current) == leader.score
+        and price_now(hindsight, current, round, leader.mode) == leader.price
     } else {
       every done in 0..mode { round[done] is none }
     }
@@ -157,8 +163,9 @@ fn Candidate.beats(self, rival: Candidate, current: Size) -> Bool {
 
 // The rest of this file is for the claims, and is never compiled.
 
-// Whether `chosen` has the least score of the first `count` modes, with a tie going to `current`.
-spec fn is_best_of_first(
+// Whether `chosen` has the least score of the first `count` modes. A tie goes to `current`, then to
+// the mode that costs least now, and then to the one that's listed first.
+pub spec fn is_best_of_first(
   hindsight: Hindsight,
   current: Int,
   round: [Cost?],
@@ -166,11 +173,21 @@ spec fn is_best_of_first(
   chosen: Int,
 ) -> Bool {
   least = hindsight.score(round, chosen, current) else return false
+  price = price_now(hindsight, current, round, chosen) else return false
   every mode in 0..count {
-    if mode != chosen and hindsight.score(round, mode, current) is some(score) {
-      least < score or (least == score and mode != current)
+    if mode != chosen
+        and hindsight.score(round, mode, current) is some(score)
+        and price_now(hindsight, current, round, mode) is some(other_price) {
+      (least, chosen != current, price, chosen) < (score, mode != current, other_price, mode)
     }
   }
+}
+
+// What it costs to switch to a mode and do the round's work there, if it can serve the round.
+spec fn price_now(hindsight: Hindsight, current: Int, round: [Cost?], mode: Int) -> Int? {
+  count = hindsight.routes.mode_count()
+  if not (round.size == count and 0 <= current < count and 0 <= mode < count) { return none }
+  hindsight.routes.cost(current, mode) + (try round[mode])
 }
 
 // Whether no switch costs more than `skew` times the switch back.
