@@ -94,12 +94,12 @@ These are proved of the calls that you make, for any number of modes, any costs 
 - They take your cost function to be a table of answers, any of which may be none or a failure.
   proved.stet passes such tables. So they don't cover a function that panics, never ends or has
   effects, as one that reads a clock does.
-- They're for modes that are Ints or F64s. The code is the same for other types, and only copies and
-  compares them.
+- They're for modes that are Ints, F64s, or a variant whose cases hold nothing, an Int or a Text.
+  The code is the same for other types, and only copies and compares them.
 - They assume that memory doesn't run out.
 
 ## What's only tested
-- Modes that are variants or Texts.
+- Modes that are bare Texts.
 - That `new` asks about each direction just once, and that a cost function isn't asked again after
   it fails. Also that its failure reaches you as it was.
 - `spent()`, `regret()`, `ratio()` and the wording of the failures.

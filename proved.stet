@@ -58,6 +58,29 @@ pub fn decide_with_float_modes(
   switcher.decide(mode => answers.get(mode.bits()) else fail NoEstimate {})
 }
 
+// A variant whose cases hold nothing, a number or a Text.
+pub type Variant = plain | numbered(Int) | named(Text)
+
+pub fn new_with_variant_modes(
+  modes: [Variant],
+  start: Variant,
+  answers: Map<(Variant, Variant), Cost?>,
+) -> Switcher<Variant> {
+  claim never panics
+
+  Switcher<Variant>.new(modes, start, (from, to) => answers.get((from, to)) else fail NoEstimate {})
+}
+
+pub fn decide_with_variant_modes(
+  edit switcher: Switcher<Variant>,
+  answers: Map<Variant, Cost?>,
+) -> Decision<Variant> {
+  proved require has_room(switcher.report())
+  claim never panics
+
+  switcher.decide(mode => answers.get(mode) else fail NoEstimate {})
+}
+
 // Returns the modes that a round asks about, even if it's then refused. Each is asked about once.
 pub fn questions_in_round(edit switcher: Switcher<Int>, answers: Map<Int, Cost>) -> List<Int> {
   claim result == switcher.modes
