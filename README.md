@@ -85,7 +85,8 @@ These are proved of the calls that you make, for any number of modes, any costs 
   | No switch costs more than a whole multiple of the switch back, up to 2^56 | that multiple |
   | There are two modes or more, at any prices, even free one way | n − 1 |
 
-- `decide` asks about each mode just once, unless your cost function fails.
+- `decide` asks about each mode just once, unless your cost function fails. Neither `new` nor
+  `decide` asks it again after it has failed.
 - `new` and `decide` always end, even if free conversions form a circle. They don't panic, and nor
   do `mode` and `report`. For `decide`, that's until 2^63 − 1 rounds or 2^126 units of spending,
   past which an overflow is checked at run time.
@@ -100,8 +101,8 @@ These are proved of the calls that you make, for any number of modes, any costs 
 
 ## What's only tested
 - Modes that are bare Texts.
-- That `new` asks about each direction just once, and that a cost function isn't asked again after
-  it fails. Also that its failure reaches you as it was.
+- That `new` asks about each direction just once, and that a cost function's failure reaches you as
+  it was.
 - `spent()`, `regret()`, `ratio()` and the wording of the failures.
 
 tests/model.tests also checks the rules through the public calls, against an independent model, with

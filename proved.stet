@@ -96,6 +96,47 @@ pub fn questions_in_round(edit switcher: Switcher<Int>, answers: Map<Int, Cost>)
   asked
 }
 
+// These two return whether a cost function is asked again after it has failed.
+pub fn asks_after_failing_in_round(edit switcher: Switcher<Int>, answers: Map<Int, Cost?>) -> Bool {
+  claim not result
+
+  var has_failed = false, is_asked_again = false
+  _ = switcher.decide(mode => {
+    if has_failed { is_asked_again = true }
+    answers.get(mode) else {
+      has_failed = true
+      fail NoEstimate {}
+    }
+  }) catch _ {
+    return is_asked_again
+  }
+
+  is_asked_again
+}
+
+pub fn asks_after_failing_in_setup(
+  modes: [Int],
+  start: Int,
+  answers: Map<(Int, Int), Cost?>,
+) -> Bool {
+  claim not result
+
+  var has_failed = false, is_asked_again = false
+  _ = Switcher<Int>.new(modes, start, (from, to) => {
+    invariant not has_failed and not is_asked_again
+
+    if has_failed { is_asked_again = true }
+    answers.get((from, to)) else {
+      has_failed = true
+      fail NoEstimate {}
+    }
+  }) catch _ {
+    return is_asked_again
+  }
+
+  is_asked_again
+}
+
 // Beyond these limits, one more round could overflow a total.
 spec fn has_room(report: Report) -> Bool {
   report.rounds < Int.max_value() and report.spent_on_work + report.spent_on_switching <= 1 << 126
