@@ -41,7 +41,7 @@ It stays sparse for four rounds, converts for the fifth, and ends with
 | `Switcher.new(modes, start, conversion_cost)` | `conversion_cost(from, to)` is the price of a direct conversion, or none if there isn't one. Fails with a `SetupError` if a mode is repeated or doesn't equal itself, `start` isn't listed, or some mode can't be reached from another. |
 | `decide(work_cost)` | Returns the `conversions` to run, in order, and then the `mode` to work in and its `work_cost`. The switcher takes it that you do so. Fails with `Unservable` if no mode can serve the round. |
 | `mode()` | Returns the current mode. |
-| `report()` | Returns `rounds`, `switches`, `spent_on_work`, `spent_on_switching` and `hindsight`, with `spent()`, `regret()` and `ratio()`. |
+| `report()` | Returns `rounds`, `switches`, `spent_on_work`, `spent_on_switching` and `hindsight`, with `spent()`, `regret()` and `ratio()`, which is none while `hindsight` is 0. |
 
 A mode is any value that has `==`, such as a variant, a number or a Text. One that holds a NaN doesn't
 equal itself, so it's refused.
@@ -97,6 +97,8 @@ These are proved of the calls that you make, for any number of modes, any costs 
   effects, as one that reads a clock does.
 - They're for modes that are Ints, F64s, or a variant whose cases hold nothing, an Int or a Text.
   The code is the same for other types, and only copies and compares them.
+- The bound on spending says little if one switch is far dearer than the rest, even one that's never
+  used.
 - They assume that memory doesn't run out.
 
 ## What's only tested
