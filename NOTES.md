@@ -4,9 +4,9 @@
 - **Should a conversion with no way back be allowed?** The spec doesn't say. For now, every mode has
   to be reachable from every other, by any chain, or the switcher is refused when it's made.
   Otherwise a program could be stranded, unable to serve a round that a planner would have served.
-  A huge price for the way back is no way round that, since the switcher then waits until it has lost
-  as much. With 10 there, the largest Int back, and work that costs 100 here and 1 there, it hasn't
-  moved after a million rounds. To allow one-way moves, we'd have to give up rules 2 and 6 for them.
+  A huge price for the way back is no way round that, since the switcher then waits until it has
+  lost as much. With 10 there, the largest Int back, and work that costs 100 here and 1 there, it
+  hasn't moved after a million rounds. Allowing one-way moves would weaken rules 2 and 6.
 - **May a switch cost more one way than the other?** We allow it. The choice then weighs the way
   back (below), since weighing the way there can keep a program in a worse mode for ever.
 - **Should a negative cost be a failure?** The spec doesn't say. For now it's the caller's mistake,

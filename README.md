@@ -43,8 +43,8 @@ It stays sparse for four rounds, converts for the fifth, and ends with
 | `mode()` | Returns the current mode. |
 | `report()` | Returns `rounds`, `switches`, `spent_on_work`, `spent_on_switching` and `hindsight`, with `spent()`, `regret()` and `ratio()`, which is none while `hindsight` is 0. |
 
-A mode is any value that has `==`, such as a variant, a number or a Text. One that holds a NaN doesn't
-equal itself, so it's refused.
+A mode is any value that has `==`, such as a variant, a number or a Text. One that holds a NaN
+doesn't equal itself, so it's refused.
 
 A cost is an Int from 0 up, in one unit of your choice, and totals have 128 bits. A negative cost
 panics, so check one that comes from outside, as in `Cost.of(n) else fail BadCost {}`. Your failure
@@ -96,7 +96,8 @@ These are proved of the calls that you make, for any number of modes, any costs 
   proved.stet passes such tables. So they don't cover a function that panics, never ends or has
   effects, as one that reads a clock does.
 - They're for modes that are Ints, F64s, or a variant whose cases hold nothing, an Int or a Text.
-  The code is the same for other types, and only copies and compares them.
+  How often a cost function is asked, and that `mode` and `report` don't panic, are proved just for
+  Ints. The code is the same for other types, and only copies and compares them.
 - The bound on spending says little if one switch is far dearer than the rest, even one that's never
   used.
 - They assume that memory doesn't run out.
