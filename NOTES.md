@@ -1,16 +1,10 @@
 # Notes
 
 ## Open questions
-- **Should a conversion with no way back be allowed?** The spec doesn't say. For now, every mode has
-  to be reachable from every other, by any chain, or the switcher is refused when it's made.
-  Otherwise a program could be stranded, unable to serve a round that a planner would have served.
-  A huge price for the way back is no way round that, since the switcher then waits until it has
-  lost as much. With 10 there, the largest Int back, and work that costs 100 here and 1 there, it
-  hasn't moved after a million rounds. Allowing one-way moves would weaken rules 2 and 6.
-- **May a switch cost more one way than the other?** We allow it. The choice then weighs the way
-  back (below), since weighing the way there can keep a program in a worse mode for ever.
-- **Should a negative cost be a failure?** The spec doesn't say. For now it's the caller's mistake,
-  and panics in their cost function. The alternative is a failure that every caller has to handle.
+- **Does "work as written" cover a pattern that lists every field of a Decision or a Report?** Both
+  have to say more now, and Stet refuses such a pattern once a record gains a field, until it ends
+  with `..`. We take it that it doesn't. The new fields have defaults, so a program that reads,
+  builds or compares these records is unaffected. One that prints a whole record shows them too.
 
 ## Rules that must always hold
 1. The hindsight figure is the exact minimum for the rounds seen: some plan costs that much, and no
@@ -20,18 +14,35 @@
 3. Every switch follows the cheapest chain of the conversions that I gave.
 4. A round that costs the same everywhere causes no switch.
 5. The spending that's reported is just what I was told to pay, and a refused round changes nothing.
-6. I'm never left thrashing, or stuck in a bad mode: my spending stays within a fixed multiple of
-   the planner's, plus a constant, even if a switch is free one way.
+6. I'm never left thrashing, or stuck in a bad mode: the baseline's spending stays within a fixed
+   multiple of the planner's, plus a constant, even if a switch is free one way. If I give no
+   forecast, its decisions and its spending are mine, whatever the allowance.
 7. A valid setup is never refused, however many modes it has, and a refusal gives a true reason.
 8. My cost functions are asked once for each direction at setup, and once for each mode in a round,
-   and not again after they fail.
+   real or forecast. The forecast is asked last, and only if the real round can be served. After a
+   failure nothing more is asked, and nothing changes, in the baseline either.
+9. However wrong my forecasts are, my spending is within the limit after every round.
+10. No forecast ever changes the hindsight figure or the baseline's spending, which is exactly what
+    I'd have spent without forecasts.
+11. Whatever the forecast, I leave a mode that can serve the round only for cheaper work in it.
 
 ## Other rules
+- Every mode has to be reachable from every other, so a conversion with no way back is refused.
+- A switch may cost more one way than the other.
 - In a round, the switch comes first, and all of the work is then done in the new mode.
 - The planner starts in the same mode as the program, pays the same prices, and may end anywhere.
 - A chain may pass through a mode that can't serve the round, since no work is done there.
-- The mode that's chosen has the least sum of the cheapest earlier history that ends in it, this
-  round's work in it, and the cheapest chain from it back to the current mode.
-- A tie goes to the current mode, then to the mode that costs least this round, counting the switch,
-  and then to the one that was listed first.
+- The baseline is a switcher that has the same real rounds and no forecasts. Its choice has the least
+  sum of the cheapest earlier history that ends in that mode, this round's work in it, and the
+  cheapest chain from it back to the baseline's current mode.
+- The limit is the baseline's spending, including this round, plus a tenth of that rounded down, plus
+  the allowance.
+- A forecast's proposal is this round's mode in the cheapest plan that starts in my mode, serves this
+  round and each forecast round, and then switches to where the baseline would end if they came true.
+- In both choices, a tie goes to the current mode, then to the mode that costs least this round,
+  counting the switch, and then to the one that was listed first.
+- The proposal is followed if my spending so far, the switch to it, the work there and the cheapest
+  chain on to the baseline's mode for this round are within the limit. That chain isn't run or charged.
+- When overruled, or with no forecast, I go to the baseline's mode for this round, unless my own can
+  serve the round at no greater work cost.
 - A switch counts once in the report, however many conversions it takes.
