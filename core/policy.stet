@@ -153,9 +153,9 @@ fn choose(hindsight: Hindsight, current: Size, round: [Cost?]) -> Size? {
 }
 
 // A mode that can serve the round. `price` is what choosing it would cost right now.
-data Candidate { mode: Size, score: Total, price: Total }
+pub data Candidate { mode: Size, score: Total, price: Total }
 
-fn Candidate.beats(self, rival: Candidate, current: Size) -> Bool {
+pub fn Candidate.beats(self, rival: Candidate, current: Size) -> Bool {
   if @score != rival.score { return @score < rival.score }
   if rival.mode == current { return false }
   @mode == current or @price < rival.price
