@@ -52,6 +52,8 @@ pub fn Policy.new(take routes: Routes, start: Size) -> Policy {
   Policy { hindsight: Hindsight.new(routes, start), mode: start, walk: proof_only([start]) }
 }
 
+pub fn Policy.spent(self) -> Total { @spent_on_work + @spent_on_switching }
+
 // Plays a round, given its cost in each mode. If no mode can serve it, returns none and changes
 // nothing.
 pub fn Policy.play(edit self, round: [Cost?]) -> Move? {
