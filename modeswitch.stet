@@ -6,8 +6,9 @@
 pub module
 
 import ./core/costs
+import ./core/follower { Follower }
 import ./core/policy {
-  Policy, is_best_of_first, is_every_switch_within, is_skew_at_most, spending_is_bounded,
+  is_best_of_first, is_every_switch_within, is_skew_at_most, spending_is_bounded,
   spending_is_bounded_by_skew,
 }
 import ./core/routes {
@@ -23,20 +24,28 @@ pub type Total = costs.Total
 // A Mode is any value of yours that equals itself, such as a variant or a Text, but not a NaN.
 pub type Switcher<Mode: Owned + Copy + Equal> {
   internal readonly modes: List<Mode>,
-  policy: Policy,
+  follower: Follower,
 }
-  // The policy knows each mode by its place in the list, so each has to match that place alone.
-  claim @modes.size == @policy.hindsight.routes.mode_count() and are_distinct(@modes)
+  // The follower knows each mode by its place in the list, so each has to match that place alone.
+  claim @modes.size == @follower.baseline.hindsight.routes.mode_count() and are_distinct(@modes)
   // The modes, the prices and the planner's start stay as the caller gave them.
   claim every method {
     identical(@modes, old @modes)
-      and identical(@policy.hindsight.routes, old @policy.hindsight.routes)
-      and @policy.hindsight.start == old @policy.hindsight.start
+      and identical(@follower.baseline.hindsight.routes, old @follower.baseline.hindsight.routes)
+      and @follower.baseline.hindsight.start == old @follower.baseline.hindsight.start
   }
 
 // What to do in a round: run the conversions in order, and then do the work in `mode`. There are no
 // conversions if the mode hasn't changed.
-pub data Decision<Mode: Owned> { conversions: List<Conversion<Mode>>, mode: Mode, work_cost: Cost }
+pub data Decision<Mode: Owned> {
+  conversions: List<Conversion<Mode>>,
+  mode: Mode,
+  work_cost: Cost,
+  forecast: Verdict = :no_forecast,
+}
+
+// What became of a round's forecast: `:followed`, `:overruled` or `:no_forecast`.
+pub type Verdict = follower.Verdict
 
 pub data Conversion<Mode: Owned> { from: Mode, to: Mode, cost: Cost }
 
@@ -66,10 +75,14 @@ Unservable is Shown {
 // `conversion_cost(from, to)` is the price of converting directly, or none if that can't be done.
 // It's asked once for each direction between two different modes. Every mode has to be reachable
 // from every other by some chain, since a one-way move could strand the program.
+//
+// `allowance` is the most that wrong forecasts may cost over the switcher's whole life, beyond a
+// tenth of what it would have spent without them.
 pub fn Switcher.new<Mode: Owned + Copy + Equal, E>(
   modes: [Mode],
   start: Mode,
   conversion_cost: fn(Mode, Mode) -> Cost? fails E,
+  allowance: Cost = 0,
 ) -> Switcher<Mode> fails SetupError<Mode> | E {
   spec prices = price_table(modes, conversion_cost)
   spec is_answered = every from in modes {
@@ -91,11 +104,11 @@ pub fn Switcher.new<Mode: Owned + Copy + Equal, E>(
 
   // The switcher and the planner both begin at `start`, with the caller's own modes and prices.
   claim if succeeds {
-    identical(result.modes, modes) and result.policy.hindsight.routes.direct == prices
+    identical(result.modes, modes) and result.follower.baseline.hindsight.routes.direct == prices
   }
 
   claim if succeeds {
-    result.mode() == start and modes[result.policy.hindsight.start] == start
+    result.mode() == start and modes[result.follower.baseline.hindsight.start] == start
   }
 
   claim if succeeds {
@@ -115,11 +128,11 @@ pub fn Switcher.new<Mode: Owned + Copy + Equal, E>(
   direct =
     modes.map(from => modes.map(to => if from == to { none } else { conversion_cost(from, to) }))
   routes = Routes.new(direct) catch gap { fail :no_route(modes[gap.from], modes[gap.to]) }
-  Switcher { modes, policy: Policy.new(routes, first) }
+  Switcher { modes, follower: Follower.new(routes, first, allowance) }
 }
 
 // The mode of the last decision, or the starting mode if there hasn't been one.
-pub fn Switcher.mode(self) -> Mode { @modes[@policy.mode] }
+pub fn Switcher.mode(self) -> Mode { @modes[@follower.mode] }
 
 // Decides the next round, and counts it as carried out. `work_cost(mode)` is what the round's work
 // would cost in that mode, or none if the mode can't serve it. It's asked once for each mode. If no
@@ -144,9 +157,11 @@ pub fn Switcher.decide<Mode: Owned + Copy + Equal, E>(
       and work_cost(result.mode) == result.work_cost
   }
 
-  // It's the one that the work function algorithm picks, from all of the modes.
-  claim if succeeds {
-    is_best_of_first(before.policy.hindsight, before.policy.mode, costs, costs.size, @policy.mode)
+  // Unless there has been a forecast, it's the one that the work function algorithm picks.
+  claim if succeeds and not before.follower.has_had_forecast {
+    is_best_of_first(
+      before.follower.baseline.hindsight, before.follower.mode, costs, costs.size, @follower.mode,
+    )
   }
 
   // The conversions lead from the last mode to the new one, and no other chain does so for less.
@@ -176,14 +191,44 @@ pub fn Switcher.decide<Mode: Owned + Copy + Equal, E>(
 
   // The planner is given the caller's own costs, and the report grows by what the decision says.
   claim if succeeds {
-    @policy.hindsight.seen == before.policy.hindsight.seen + [costs]
+    @follower.baseline.hindsight.seen == before.follower.baseline.hindsight.seen + [costs]
   }
 
   claim if succeeds { is_charged(before.report(), result, @report()) }
   claim terminates
 
+  @play(@modes.map(mode => work_cost(mode)), [])
+}
+
+// Like `decide`, with a forecast of the `length` rounds after this one, which counts for this
+// decision alone. `forecast_cost(index, mode)` is like `work_cost`, where index 0 is the next
+// round. It's asked once for each, in order, and only if this round can be served. If it fails,
+// this fails and changes nothing.
+pub fn Switcher.decide_with_forecast<Mode: Owned + Copy + Equal, E>(
+  edit self,
+  work_cost: fn(Mode) -> Cost? fails E,
+  length: Size,
+  forecast_cost: fn(Size, Mode) -> Cost? fails E,
+) -> Decision<Mode> fails Unservable | E {
   round = @modes.map(mode => work_cost(mode))
-  move = @policy.play(round) else fail Unservable {}
+  if not is_servable(round) { fail Unservable {} }
+
+  var forecast = List<List<Cost?>>()
+  for index in 0..length {
+    expected = @modes.map(mode => forecast_cost(index, mode))
+    if is_servable(expected) { forecast.push(expected) }
+  }
+
+  @play(round, forecast)
+}
+
+fn is_servable(round: [Cost?]) -> Bool { round.any(cost => cost is not none) }
+
+fn Switcher.play(edit self, round: [Cost?], forecast: [List<Cost?>]) -> Decision<Mode>
+    fails Unservable {
+  spec before = old self
+
+  (move, verdict) = @follower.play(round, forecast) else fail Unservable {}
   conversions = move.chain.map(link => {
     Conversion { from: @modes[link.from], to: @modes[link.to], cost: link.cost }
   })
@@ -191,14 +236,18 @@ pub fn Switcher.decide<Mode: Owned + Copy + Equal, E>(
   prove @links_of(conversions) == move.chain
   prove conversions.sum(step => step.cost) == price_of(move.chain)
   prove every other: Chain {
-    if is_chain(@policy.hindsight.routes.direct, other.links, before.policy.mode, move.mode) {
+    if is_chain(
+      @follower.baseline.hindsight.routes.direct, other.links, before.follower.mode, move.mode,
+    ) {
       price_of(move.chain) <= price_of(other.links)
     }
   } by {
-    no_chain_is_cheaper(@policy.hindsight.routes, other.links, before.policy.mode, move.mode)
+    no_chain_is_cheaper(
+      @follower.baseline.hindsight.routes, other.links, before.follower.mode, move.mode,
+    )
   }
 
-  Decision { conversions, mode: @modes[move.mode], work_cost: move.work_cost }
+  Decision { conversions, mode: @modes[move.mode], work_cost: move.work_cost, forecast: verdict }
 }
 
 // How the decisions so far compare with those of a planner who knew every round in advance.
@@ -209,47 +258,61 @@ pub data Report {
   spent_on_switching: Total,
   // The least that these rounds could have cost, from the same starting mode.
   hindsight: Total,
+  // The baseline's spending, less what was spent. It's negative if forecasts have done harm.
+  saved_by_forecasts: Total = 0,
+  // The number of rounds whose forecast was overruled.
+  overruled: Int = 0,
 }
 
 pub fn Switcher.report(self) -> Report {
-  spec routes = @policy.hindsight.routes
+  spec routes = @follower.baseline.hindsight.routes
   spec count = @modes.size
 
-  claim @policy.hindsight.is_minimum(result.hindsight)
-  claim result.rounds == @policy.hindsight.seen.size
+  claim @follower.baseline.hindsight.is_minimum(result.hindsight)
+  claim result.rounds == @follower.baseline.hindsight.seen.size
   claim result.hindsight <= result.spent_on_work + result.spent_on_switching
 
-  // The spending stays within a fixed multiple of the planner's, plus a constant, at any prices.
+  // Until there's a forecast, the baseline's spending is the caller's own.
+  claim if not @follower.has_had_forecast {
+    result.saved_by_forecasts == 0 and result.overruled == 0
+  }
+
+  // It stays within a fixed multiple of the planner's, plus a constant, at any prices.
   claim every dearest: Total {
     if is_every_switch_within(routes, dearest) {
-      result.spent_on_work + result.spent_on_switching
+      result.spent_on_work + result.spent_on_switching + result.saved_by_forecasts
         <= max(count - 1, 1) * (2 * count - 1) * (result.hindsight + dearest)
     }
   } by {
-    spending_is_bounded(@policy, dearest)
+    spending_is_bounded(@follower.baseline, dearest)
   }
 
   claim every dearest: Total {
     every skew: Size {
       if is_every_switch_within(routes, dearest) and is_skew_at_most(routes, skew) {
-        result.spent_on_work + result.spent_on_switching
+        result.spent_on_work + result.spent_on_switching + result.saved_by_forecasts
           <= skew * (2 * count - 1) * (result.hindsight + dearest)
       }
     }
   } by {
-    spending_is_bounded_by_skew(@policy, skew, dearest)
+    spending_is_bounded_by_skew(@follower.baseline, skew, dearest)
   }
 
   Report {
-    rounds: @policy.rounds,
-    switches: @policy.switches,
-    spent_on_work: @policy.spent_on_work,
-    spent_on_switching: @policy.spent_on_switching,
-    hindsight: @policy.hindsight.best(),
+    rounds: @follower.baseline.rounds,
+    switches: @follower.switches,
+    spent_on_work: @follower.spent_on_work,
+    spent_on_switching: @follower.spent_on_switching,
+    hindsight: @follower.baseline.hindsight.best(),
+    saved_by_forecasts: @follower.saved,
+    overruled: @follower.overruled,
   }
 }
 
 pub fn Report.spent(self) -> Total { @spent_on_work + @spent_on_switching }
+
+// What would have been spent if no forecast had ever been given.
+pub fn Report.baseline(self) -> Total { @spent() + @saved_by_forecasts }
 
 // How much more was spent than the planner would have spent.
 pub fn Report.regret(self) -> Total { @spent() - @hindsight }
@@ -293,7 +356,7 @@ spec fn Switcher.links_of(self, conversions: [Conversion<Mode>]) -> [Link] {
 
 // Whether the links lead from one mode to the other, by the caller's conversions at their prices.
 spec fn Switcher.is_switch(self, links: [Link], from: Mode, to: Mode) -> Bool {
-  is_chain(@policy.hindsight.routes.direct, links, @number_of(from), @number_of(to))
+  is_chain(@follower.baseline.hindsight.routes.direct, links, @number_of(from), @number_of(to))
 }
 
 // Whether the report has grown by one round, and by just what the decision costs.

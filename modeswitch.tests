@@ -44,7 +44,8 @@ test "a round that no mode can serve is refused, and changes nothing" {
   fresh = starting_in(:sparse)
   expect switcher.modes == fresh.modes and switcher.mode() == :sparse
   expect switcher.report() == fresh.report()
-  expect switcher.policy.hindsight.ending_in == fresh.policy.hindsight.ending_in
+  expect switcher.follower.baseline.hindsight.ending_in
+    == fresh.follower.baseline.hindsight.ending_in
 }
 
 data NoEstimate {}

@@ -18,6 +18,8 @@ pub type Follower {
   pub readonly spent_on_switching: Total = 0,
   // How much less has been spent than by the baseline. It's negative if more has.
   pub readonly saved: Total = 0,
+  // Only proofs see this.
+  pub readonly has_had_forecast: ProofOnly<Bool> = proof_only(false),
 }
 
 pub fn Follower.new(take routes: Routes, start: Size, allowance: Cost) -> Follower {
@@ -59,6 +61,7 @@ pub fn Follower.play(edit self, round: [Cost?], forecast: [List<Cost?>]) -> (Mov
   @spent_on_switching += switch_cost
   @saved = budget - switch_cost - move.work_cost
   @mode = mode
+  @has_had_forecast = proof_only(@has_had_forecast or not forecast.is_empty())
   (move, verdict)
 }
 
