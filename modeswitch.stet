@@ -132,7 +132,7 @@ pub fn Switcher.new<Mode: Owned + Copy + Equal, E>(
 }
 
 // The mode of the last decision, or the starting mode if there hasn't been one.
-pub fn Switcher.mode(self) -> Mode { @modes[@follower.mode] }
+pub fn Switcher.mode(self) -> Mode { @modes[@follower.account().mode] }
 
 // Decides the next round, and counts it as carried out. `work_cost(mode)` is what the round's work
 // would cost in that mode, or none if the mode can't serve it. It's asked once for each mode. If no
@@ -158,9 +158,13 @@ pub fn Switcher.decide<Mode: Owned + Copy + Equal, E>(
   }
 
   // Unless there has been a forecast, it's the one that the work function algorithm picks.
-  claim if succeeds and not before.follower.has_had_forecast {
+  claim if succeeds and before.follower.own is none {
     is_best_of_first(
-      before.follower.baseline.hindsight, before.follower.mode, costs, costs.size, @follower.mode,
+      before.follower.baseline.hindsight,
+      before.follower.account().mode,
+      costs,
+      costs.size,
+      @follower.account().mode,
     )
   }
 
@@ -224,7 +228,7 @@ pub fn Switcher.decide_with_forecast<Mode: Owned + Copy + Equal, E>(
 
 fn is_servable(round: [Cost?]) -> Bool { round.any(cost => cost is not none) }
 
-fn Switcher.play(edit self, round: [Cost?], forecast: [List<Cost?>]) -> Decision<Mode>
+inline fn Switcher.play(edit self, round: [Cost?], forecast: [List<Cost?>]) -> Decision<Mode>
     fails Unservable {
   spec before = old self
 
@@ -237,13 +241,19 @@ fn Switcher.play(edit self, round: [Cost?], forecast: [List<Cost?>]) -> Decision
   prove conversions.sum(step => step.cost) == price_of(move.chain)
   prove every other: Chain {
     if is_chain(
-      @follower.baseline.hindsight.routes.direct, other.links, before.follower.mode, move.mode,
+      @follower.baseline.hindsight.routes.direct,
+      other.links,
+      before.follower.account().mode,
+      move.mode,
     ) {
       price_of(move.chain) <= price_of(other.links)
     }
   } by {
     no_chain_is_cheaper(
-      @follower.baseline.hindsight.routes, other.links, before.follower.mode, move.mode,
+      @follower.baseline.hindsight.routes,
+      other.links,
+      before.follower.account().mode,
+      move.mode,
     )
   }
 
@@ -273,9 +283,7 @@ pub fn Switcher.report(self) -> Report {
   claim result.hindsight <= result.spent_on_work + result.spent_on_switching
 
   // Until there's a forecast, the baseline's spending is the caller's own.
-  claim if not @follower.has_had_forecast {
-    result.saved_by_forecasts == 0 and result.overruled == 0
-  }
+  claim if @follower.own is none { result.saved_by_forecasts == 0 and result.overruled == 0 }
 
   // It stays within a fixed multiple of the planner's, plus a constant, at any prices.
   claim every dearest: Total {
@@ -298,14 +306,15 @@ pub fn Switcher.report(self) -> Report {
     spending_is_bounded_by_skew(@follower.baseline, skew, dearest)
   }
 
+  account = @follower.account()
   Report {
     rounds: @follower.baseline.rounds,
-    switches: @follower.switches,
-    spent_on_work: @follower.spent_on_work,
-    spent_on_switching: @follower.spent_on_switching,
+    switches: account.switches,
+    spent_on_work: account.spent_on_work,
+    spent_on_switching: account.spent_on_switching,
     hindsight: @follower.baseline.hindsight.best(),
-    saved_by_forecasts: @follower.saved,
-    overruled: @follower.overruled,
+    saved_by_forecasts: account.saved,
+    overruled: account.overruled,
   }
 }
 

@@ -11,58 +11,81 @@ pub type Follower {
   // What would have been done with no forecasts. It's only ever given the real rounds.
   pub readonly baseline: Policy,
   pub readonly allowance: Cost,
-  pub readonly mode: Size,
-  pub readonly switches: Int = 0,
-  pub readonly overruled: Int = 0,
-  pub readonly spent_on_work: Total = 0,
-  pub readonly spent_on_switching: Total = 0,
+  // It's none until the first forecast, so a program that gives none doesn't keep two accounts.
+  pub readonly own: Account? = none,
+}
+
+// Where the program is, and what it has been told to pay.
+pub data Account {
+  mode: Size,
+  switches: Int,
+  spent_on_work: Total,
+  spent_on_switching: Total,
   // How much less has been spent than by the baseline. It's negative if more has.
-  pub readonly saved: Total = 0,
-  // Only proofs see this.
-  pub readonly has_had_forecast: ProofOnly<Bool> = proof_only(false),
+  saved: Total = 0,
+  overruled: Int = 0,
 }
 
 pub fn Follower.new(take routes: Routes, start: Size, allowance: Cost) -> Follower {
-  Follower { baseline: Policy.new(routes, start), allowance, mode: start }
+  Follower { baseline: Policy.new(routes, start), allowance }
+}
+
+pub fn Follower.account(self) -> Account {
+  @own else Account {
+    mode: @baseline.mode,
+    switches: @baseline.switches,
+    spent_on_work: @baseline.spent_on_work,
+    spent_on_switching: @baseline.spent_on_switching,
+  }
 }
 
 // Plays a round. The forecast may be empty, and some mode has to be able to serve each of its
 // rounds. If no mode can serve the real one, returns none and changes nothing.
-pub fn Follower.play(edit self, round: [Cost?], forecast: [List<Cost?>]) -> (Move, Verdict)? {
-  baseline_from = @baseline.mode
+//
+// It's inline, as its caller is, so that a program with no forecasts pays for just the baseline.
+pub inline fn Follower.play(
+  edit self,
+  round: [Cost?],
+  forecast: [List<Cost?>],
+) -> (Move, Verdict)? {
+  if @own is none and forecast.is_empty() { return (try @baseline.play(round), :no_forecast) }
+  @play_on_own_account(round, forecast)
+}
+
+fn Follower.play_on_own_account(
+  edit self,
+  round: [Cost?],
+  forecast: [List<Cost?>],
+) -> (Move, Verdict)? {
+  account = @account()
   baseline_move = try @baseline.play(round)
   routes = @baseline.hindsight.routes
+  spent = account.spent_on_work + account.spent_on_switching
 
-  // What this round may cost without passing the baseline's spending.
-  budget = @saved + routes.cost(baseline_from, baseline_move.mode) + baseline_move.work_cost
-  var mode = fallback(@mode, round, baseline_move), verdict = Verdict.no_forecast
+  var mode = fallback(account.mode, round, baseline_move), verdict = Verdict.no_forecast
   if not forecast.is_empty() {
-    proposal = propose(@baseline, @mode, round, forecast)
-    price = routes.cost(@mode, proposal) + work_in(proposal, round)
+    proposal = propose(@baseline, account.mode, round, forecast)
+    price = routes.cost(account.mode, proposal) + work_in(proposal, round)
 
     // With this kept back, falling in behind the baseline can never pass the limit later.
-    reserve = routes.cost(proposal, baseline_move.mode)
-    is_affordable = price + reserve <= budget + @baseline.spent() / 10 + @allowance
-    if is_affordable { mode = proposal }
-    verdict = if is_affordable { :followed } else { :overruled }
+    reserve = routes.cost(proposal, @baseline.mode)
+    limit = @baseline.spent() + @baseline.spent() / 10 + @allowance
+    verdict = if spent + price + reserve <= limit { :followed } else { :overruled }
+    if verdict is :followed { mode = proposal }
   }
 
-  // A program that gives no forecasts shouldn't pay for building each chain twice.
-  move = if @mode == baseline_from and mode == baseline_move.mode {
-    baseline_move
-  } else {
-    Move { chain: routes.chain(@mode, mode), mode, work_cost: work_in(mode, round) }
+  work_cost = work_in(mode, round)
+  switch_cost = routes.cost(account.mode, mode)
+  @own = Account {
+    mode,
+    switches: account.switches + if mode == account.mode { 0 } else { 1 },
+    spent_on_work: account.spent_on_work + work_cost,
+    spent_on_switching: account.spent_on_switching + switch_cost,
+    saved: @baseline.spent() - (spent + switch_cost + work_cost),
+    overruled: account.overruled + if verdict is :overruled { 1 } else { 0 },
   }
 
-  switch_cost = routes.cost(@mode, mode)
-  if mode != @mode { @switches += 1 }
-  if verdict is :overruled { @overruled += 1 }
-  @spent_on_work += move.work_cost
-  @spent_on_switching += switch_cost
-  @saved = budget - switch_cost - move.work_cost
-  @mode = mode
-  @has_had_forecast = proof_only(@has_had_forecast or not forecast.is_empty())
-  (move, verdict)
+  (Move { chain: routes.chain(account.mode, mode), mode, work_cost }, verdict)
 }
 
 // Where to go when there's no forecast to follow.

@@ -7,7 +7,7 @@ fn Follower.outcome(edit self, round: [Cost?], forecast: [List<Cost?>]) -> (Size
   (move.mode, verdict)
 }
 
-fn Follower.paid(self) -> Total { @spent_on_work + @spent_on_switching }
+fn Follower.paid(self) -> Total { @account().spent_on_work + @account().spent_on_switching }
 
 test "with no allowance, a tenth of the baseline's spending pays for a risk, rounded down" {
   // The proposal needs 60 more than the baseline, which will have spent 599 or 600.
@@ -21,7 +21,7 @@ test "what earlier forecasts saved can be risked on a later one" {
   var follower = two_modes(51)
   expect follower.outcome([90, 50], [[90, 50], [90, 50]]) == (1, :followed)
   for _ in 0..2 { _ = follower.play([90, 50], []) }
-  expect follower.saved == 80
+  expect follower.account().saved == 80
 
   // This needs 99 more than the baseline, of which the tenth and the allowance cover just 80.
   expect follower.outcome([0, 1], [[0, none]]) == (0, :followed)
@@ -32,7 +32,7 @@ test "a forecaster that always lies can't push the spending past the limit" {
   var follower = two_modes(allowance)
   for _ in 0..1000 {
     // The other mode is a little cheaper now, and is said to be the only one for the next round.
-    other = 1 - follower.mode
+    other = 1 - follower.account().mode
     _ = follower.play(List<Cost?>.filled_by(2, mode => if mode == other { 9 } else { 10 }), [
       List<Cost?>.filled_by(2, mode => if mode == other { 0 } else { none }),
     ])
@@ -40,7 +40,7 @@ test "a forecaster that always lies can't push the spending past the limit" {
     expect 10 * (follower.paid() - allowance) <= 11 * follower.baseline.spent()
   }
 
-  expect follower.switches > 10 and follower.overruled > 900
+  expect follower.account().switches > 10 and follower.account().overruled > 900
 }
 
 test "a level round causes no switch, even away from the baseline" {
@@ -55,5 +55,5 @@ test "a level round causes no switch, even away from the baseline" {
 test "a round that no mode can serve changes nothing, whatever its forecast" {
   var follower = two_modes(100)
   expect follower.play([none, none], [[90, 50]]) is none
-  expect follower.mode == 0 and follower.paid() == 0 and follower.baseline.rounds == 0
+  expect follower.account().mode == 0 and follower.paid() == 0 and follower.baseline.rounds == 0
 }
