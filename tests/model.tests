@@ -1,6 +1,6 @@
 // Checks every rule in NOTES.md from outside, against a model that shares no code with the package.
 
-import modeswitch { Cost, Decision, Report, Switcher, Total }
+import modeswitch { Cost, Decision, Report, Switcher, Total, Verdict }
 import random
 
 const impossible: Total = 1 << 100
@@ -15,13 +15,17 @@ type Model {
   switches: Int = 0,
   paid_for_work: Total = 0,
   paid_for_switching: Total = 0,
+  baseline_mode: Int,
+  baseline_paid: Total = 0,
+  allowance: Cost,
+  overruled: Int = 0,
 }
 
 fn or_impossible(cost: Cost?) -> Total {
   if cost is some(amount) { amount } else { impossible }
 }
 
-fn Model.new(prices: [List<Cost?>], start: Int) -> Model {
+fn Model.new(prices: [List<Cost?>], start: Int, allowance: Cost = 0) -> Model {
   count = prices.size
   var distance = prices.map(row => row.map(or_impossible))
   for mode in 0..count { distance[mode][mode] = 0 }
@@ -34,25 +38,69 @@ fn Model.new(prices: [List<Cost?>], start: Int) -> Model {
   }
 
   plans = List.filled_by(count, mode => if mode == start { 0 } else { impossible })
-  Model { prices, distance, plans, mode: start }
+  Model { prices, distance, plans, mode: start, baseline_mode: start, allowance }
 }
 
 fn Model.cheapest_way_into(self, mode: Int) -> Total {
   List.filled_by(@plans.size, from => @plans[from] + @distance[from][mode]).min() else impossible
 }
 
-fn Model.expected_mode(self, round: [Cost?]) -> Int? {
-  modes = List.filled_by(round.size, mode => mode).filter(mode => round[mode] is not none)
-  modes.min_by(mode => {
+fn servers(round: [Cost?]) -> List<Int> {
+  List.filled_by(round.size, mode => mode).filter(mode => round[mode] is not none)
+}
+
+// Gives a round to the baseline and the planner, who never see a forecast.
+fn Model.advance(edit self, round: [Cost?]) {
+  from = @baseline_mode
+  to = servers(round).min_by(mode => {
     work = or_impossible(round[mode])
-    score = @cheapest_way_into(mode) + work + @distance[mode][@mode]
-    (score, mode != @mode, @distance[@mode][mode] + work)
-  })
+    score = @cheapest_way_into(mode) + work + @distance[mode][from]
+    (score, mode != from, @distance[from][mode] + work)
+  }) else panic("some mode can serve the round")
+
+  @baseline_paid += @distance[from][to] + or_impossible(round[to])
+  @baseline_mode = to
+  @plans = List.filled_by(round.size, mode => @cheapest_way_into(mode) + or_impossible(round[mode]))
+}
+
+fn Model.limit(self) -> Total { @baseline_paid * 11 / 10 + @allowance }
+
+// Plans forward from each mode in turn, where the package works backward from the end.
+fn Model.proposal(self, round: [Cost?], forecast: [List<Cost?>]) -> Int {
+  var imagined = copy self
+  for later in forecast { imagined.advance(later) }
+
+  servers(round).min_by(first => {
+    now = @distance[@mode][first] + or_impossible(round[first])
+    var planner = copy self
+    planner.plans = List.filled_by(round.size, mode => if mode == first { now } else { impossible })
+    for later in forecast { planner.advance(later) }
+    (planner.cheapest_way_into(imagined.baseline_mode), first != @mode, now)
+  }) else panic("some mode can serve the round")
+}
+
+// The baseline has already played the round.
+fn Model.expected(self, round: [Cost?], forecast: [List<Cost?>]) -> (Int, Verdict) {
+  may_stay = or_impossible(round[@mode]) <= or_impossible(round[@baseline_mode])
+  otherwise = if may_stay { @mode } else { @baseline_mode }
+  kept = forecast.filter(later => not servers(later).is_empty())
+  if kept.is_empty() { return (otherwise, :no_forecast) }
+
+  proposal = @proposal(round, kept)
+  needed = @paid_for_work
+    + @paid_for_switching
+    + @distance[@mode][proposal]
+    + or_impossible(round[proposal])
+    + @distance[proposal][@baseline_mode]
+  if needed <= @limit() { (proposal, :followed) } else { (otherwise, :overruled) }
 }
 
 // Does as the decision says, and checks each step.
-fn Model.obey(edit self, round: [Cost?], decision: Decision<Int>) {
-  expect decision.mode == @expected_mode(round) and round[decision.mode] == decision.work_cost
+fn Model.obey(edit self, round: [Cost?], forecast: [List<Cost?>], decision: Decision<Int>) {
+  @advance(round)
+  expect (decision.mode, decision.forecast) == @expected(round, forecast)
+  expect round[decision.mode] == decision.work_cost
+  expect decision.mode == @mode or decision.work_cost < or_impossible(round[@mode])
   expect decision.conversions.sum(step => Total(step.cost)) == @distance[@mode][decision.mode]
   if round.all(cost => cost == round[0]) { expect decision.conversions.is_empty() }
 
@@ -66,7 +114,7 @@ fn Model.obey(edit self, round: [Cost?], decision: Decision<Int>) {
   expect @mode == decision.mode
   @rounds += 1
   @paid_for_work += decision.work_cost
-  @plans = List.filled_by(round.size, mode => @cheapest_way_into(mode) + or_impossible(round[mode]))
+  if decision.forecast is :overruled { @overruled += 1 }
 }
 
 fn Model.report(self) -> Report {
@@ -76,6 +124,8 @@ fn Model.report(self) -> Report {
     spent_on_work: @paid_for_work,
     spent_on_switching: @paid_for_switching,
     hindsight: @plans.min() else panic("there's a mode"),
+    saved_by_forecasts: @baseline_paid - @paid_for_work - @paid_for_switching,
+    overruled: @overruled,
   }
 }
 
@@ -133,17 +183,49 @@ fn random_round(
   })
 }
 
-fn check_run(seed: u64, count: Size, is_symmetric: Bool, scale: Scale, usual: Workload) {
+// It has nothing to do with the real rounds, and one round in four has none.
+fn random_forecast(
+  edit rng: random.Rng,
+  count: Size,
+  current: Int,
+  scale: Scale,
+) -> List<List<Cost?>> {
+  length = rng.below(4)
+  List.filled_by(length, _ => {
+    workload = Workload.all[rng.below(4)]
+    random_round(edit rng, workload, count, current, scale)
+  })
+}
+
+fn ask(edit switcher: Switcher<Int>, round: [Cost?], forecast: [List<Cost?>]) -> Decision<Int> {
+  if forecast.is_empty() { return switcher.decide(mode => round[mode]) }
+  switcher.decide_with_forecast(
+    mode => round[mode],
+    forecast.size,
+    (index, mode) => forecast[index][mode],
+  )
+}
+
+fn check_run(
+  seed: u64,
+  count: Size,
+  is_symmetric: Bool,
+  scale: Scale,
+  usual: Workload,
+  has_forecasts: Bool = false,
+) {
   var rng = random.new(seed)
   prices = random_prices(edit rng, count, is_symmetric, scale)
   start = rng.below(count)
-  var model = Model.new(prices, start)
+  amount = rng.below(4) * rng.below(10)
+  allowance = scale.apply(edit rng, amount)
+  var model = Model.new(prices, start, allowance)
   var asked = Set<(Int, Int)>()
   var switcher = Switcher<Int>.new(List.filled_by(count, mode => mode), start, (from, to) => {
     expect from != to and not asked.has((from, to))
     _ = asked.add((from, to))
     prices[from][to]
-  })
+  }, allowance)
 
   expect asked.size == count * (count - 1)
 
@@ -152,10 +234,16 @@ fn check_run(seed: u64, count: Size, is_symmetric: Bool, scale: Scale, usual: Wo
   for _ in 0..200 {
     workload = if rng.below(8) == 0 { Workload.all[rng.below(4)] } else { usual }
     round = random_round(edit rng, workload, count, model.mode, scale)
-    if round.all(cost => cost is none) {
-      expect switcher.decide(mode => round[mode]) fails modeswitch.Unservable {}
+    forecast: List<List<Cost?>> = if has_forecasts {
+      random_forecast(edit rng, count, model.mode, scale)
     } else {
-      model.obey(round, switcher.decide(mode => round[mode]))
+      []
+    }
+
+    if round.all(cost => cost is none) {
+      expect ask(edit switcher, round, forecast) fails modeswitch.Unservable {}
+    } else {
+      model.obey(round, forecast, ask(edit switcher, round, forecast))
     }
 
     report = switcher.report()
@@ -169,7 +257,12 @@ fn check_run(seed: u64, count: Size, is_symmetric: Bool, scale: Scale, usual: Wo
       expect report.hindsight == 0
     }
 
-    expect report.hindsight <= report.spent() <= factor * (report.hindsight + dearest_switch)
+    expect report.baseline() == model.baseline_paid
+    expect report.hindsight <= report.baseline() <= factor * (report.hindsight + dearest_switch)
+    expect report.hindsight <= report.spent() <= model.limit()
+    if not has_forecasts {
+      expect switcher.mode() == model.baseline_mode and report.spent() == report.baseline()
+    }
   }
 }
 
@@ -186,6 +279,26 @@ test "a long run keeps every rule" (
 
 test "so does a run with dozens of modes" {
   check_run(1, each(8, 17, 65), false, each(Scale.all), each(Workload.hostile, :patchy))
+}
+
+test "so does a run with wrong forecasts" (
+  seed: u64,
+  count: ModeCount,
+  is_symmetric: Bool,
+  usual: Workload,
+) {
+  check_run(seed, count, is_symmetric, each(Scale.all), usual, has_forecasts: true)
+}
+
+test "so does one with wrong forecasts for many modes" {
+  check_run(
+    1,
+    each(8, 17),
+    false,
+    each(Scale.all),
+    each(Workload.hostile, :patchy),
+    has_forecasts: true,
+  )
 }
 
 // With only four names, a drawn list often repeats one, or leaves out the start.
