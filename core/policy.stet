@@ -95,6 +95,7 @@ pub fn Policy.play(edit self, round: [Cost?]) -> Move? {
   }
 
   claim if result is not none { @hindsight.seen == old @hindsight.seen + [round] }
+  claim if result is not none { is_round_played(old self, round, self) }
   claim @hindsight.start == old @hindsight.start
   claim identical(@hindsight.routes, old @hindsight.routes)
   claim terminates
@@ -135,7 +136,7 @@ fn choose(hindsight: Hindsight, current: Size, round: [Cost?]) -> Size? {
     invariant if best is some(leader) {
       is_best_of_first(hindsight, current, round, mode, leader.mode)
         and hindsight.score(round, leader.mode, current) == leader.score
-        and price_now(hindsight, current, round, leader.mode) == leader.price
+        and price_now(hindsight.routes, current, round, leader.mode) == leader.price
     } else {
       every done in 0..mode { round[done] is none }
     }
@@ -175,21 +176,32 @@ pub spec fn is_best_of_first(
   chosen: Int,
 ) -> Bool {
   least = hindsight.score(round, chosen, current) else return false
-  price = price_now(hindsight, current, round, chosen) else return false
+  price = price_now(hindsight.routes, current, round, chosen) else return false
   every mode in 0..count {
     if mode != chosen
         and hindsight.score(round, mode, current) is some(score)
-        and price_now(hindsight, current, round, mode) is some(other_price) {
+        and price_now(hindsight.routes, current, round, mode) is some(other_price) {
       (least, chosen != current, price, chosen) < (score, mode != current, other_price, mode)
     }
   }
 }
 
 // What it costs to switch to a mode and do the round's work there, if it can serve the round.
-spec fn price_now(hindsight: Hindsight, current: Int, round: [Cost?], mode: Int) -> Int? {
-  count = hindsight.routes.mode_count()
+pub spec fn price_now(routes: Routes, current: Int, round: [Cost?], mode: Int) -> Int? {
+  count = routes.mode_count()
   if not (round.size == count and 0 <= current < count and 0 <= mode < count) { return none }
-  hindsight.routes.cost(current, mode) + (try round[mode])
+  routes.cost(current, mode) + (try round[mode])
+}
+
+// Whether `after` is `before`, once the work function algorithm has played one more round.
+pub spec fn is_round_played(before: Policy, round: [Cost?], after: Policy) -> Bool {
+  price = price_now(before.hindsight.routes, before.mode, round, after.mode) else return false
+  is_best_of_first(before.hindsight, before.mode, round, round.size, after.mode)
+    and after.spent_on_work + after.spent_on_switching
+      == before.spent_on_work + before.spent_on_switching + price
+    and after.hindsight.seen == before.hindsight.seen + [round]
+    and after.hindsight.start == before.hindsight.start
+    and identical(after.hindsight.routes, before.hindsight.routes)
 }
 
 // Whether no switch costs more than `skew` times the switch back.
