@@ -6,9 +6,10 @@
 pub module
 
 import ./core/costs
-import ./core/follower { Follower }
+import ./core/follower { Follower, is_ruled }
+import ./core/forecast { are_rounds }
 import ./core/policy {
-  is_best_of_first, is_every_switch_within, is_skew_at_most, spending_is_bounded,
+  is_best_of_first, is_every_switch_within, is_round_played, is_skew_at_most, spending_is_bounded,
   spending_is_bounded_by_skew,
 }
 import ./core/routes {
@@ -28,11 +29,12 @@ pub type Switcher<Mode: Owned + Copy + Equal> {
 }
   // The follower knows each mode by its place in the list, so each has to match that place alone.
   claim @modes.size == @follower.baseline.hindsight.routes.mode_count() and are_distinct(@modes)
-  // The modes, the prices and the planner's start stay as the caller gave them.
+  // The modes, the prices, the planner's start and the allowance stay as the caller gave them.
   claim every method {
     identical(@modes, old @modes)
       and identical(@follower.baseline.hindsight.routes, old @follower.baseline.hindsight.routes)
       and @follower.baseline.hindsight.start == old @follower.baseline.hindsight.start
+      and @follower.allowance == old @follower.allowance
   }
 
 // What to do in a round: run the conversions in order, and then do the work in `mode`. There are no
@@ -109,6 +111,10 @@ pub fn Switcher.new<Mode: Owned + Copy + Equal, E>(
 
   claim if succeeds {
     result.mode() == start and modes[result.follower.baseline.hindsight.start] == start
+  }
+
+  claim if succeeds {
+    result.follower.allowance == allowance and result.follower.own is none
   }
 
   claim if succeeds {
@@ -198,6 +204,7 @@ pub fn Switcher.decide<Mode: Owned + Copy + Equal, E>(
     @follower.baseline.hindsight.seen == before.follower.baseline.hindsight.seen + [costs]
   }
 
+  claim if succeeds { @is_decided(before, costs, [], result) }
   claim if succeeds { is_charged(before.report(), result, @report()) }
   claim terminates
 
@@ -214,11 +221,36 @@ pub fn Switcher.decide_with_forecast<Mode: Owned + Copy + Equal, E>(
   length: Size,
   forecast_cost: fn(Size, Mode) -> Cost? fails E,
 ) -> Decision<Mode> fails Unservable | E {
+  spec before = old self
+  spec is_answered = every mode in before.modes { work_cost(mode) succeeds }
+  spec is_forecast_answered = every index in 0..length {
+    every mode in before.modes { forecast_cost(index, mode) succeeds }
+  }
+
+  spec costs = before.modes.map(mode => work_cost(mode) catch _ { none })
+
+  claim succeeds == (is_answered and costs.any(cost => cost is not none) and is_forecast_answered)
+  claim if fails Unservable(_) { is_answered and costs.all(cost => cost is none) }
+  claim if fails { identical(self, before) }
+  claim if succeeds { @is_harmless(before, costs, result) }
+  claim if succeeds {
+    @is_decided(before, costs, forecast_table(before.modes, length, forecast_cost), result)
+  }
+
+  claim if succeeds { is_charged(before.report(), result, @report()) }
+  claim terminates
+
   round = @modes.map(mode => work_cost(mode))
   if not is_servable(round) { fail Unservable {} }
 
   var forecast = List<List<Cost?>>()
   for index in 0..length {
+    invariant forecast == forecast_table(@modes, index, forecast_cost)
+    invariant are_rounds(@modes.size, forecast)
+    invariant every done in 0..index {
+      every mode in @modes { forecast_cost(done, mode) succeeds }
+    }
+
     expected = @modes.map(mode => forecast_cost(index, mode))
     if is_servable(expected) { forecast.push(expected) }
   }
@@ -231,6 +263,13 @@ fn is_servable(round: [Cost?]) -> Bool { round.any(cost => cost is not none) }
 inline fn Switcher.play(edit self, round: [Cost?], forecast: [List<Cost?>]) -> Decision<Mode>
     fails Unservable {
   spec before = old self
+
+  proved require round.size == @modes.size and are_rounds(round.size, forecast)
+  claim succeeds == round.any(cost => cost is not none)
+  claim if fails { identical(self, before) }
+  claim if succeeds { @is_harmless(before, round, result) }
+  claim if succeeds { @is_decided(before, round, forecast, result) }
+  claim if succeeds { is_charged(before.report(), result, @report()) }
 
   (move, verdict) = @follower.play(round, forecast) else fail Unservable {}
   conversions = move.chain.map(link => {
@@ -277,10 +316,16 @@ pub data Report {
 pub fn Switcher.report(self) -> Report {
   spec routes = @follower.baseline.hindsight.routes
   spec count = @modes.size
+  spec baseline = @follower.baseline.spent_on_work + @follower.baseline.spent_on_switching
 
   claim @follower.baseline.hindsight.is_minimum(result.hindsight)
   claim result.rounds == @follower.baseline.hindsight.seen.size
   claim result.hindsight <= result.spent_on_work + result.spent_on_switching
+
+  // However wrong the forecasts were, the spending is within the limit.
+  claim result.spent_on_work + result.spent_on_switching + result.saved_by_forecasts == baseline
+  claim result.spent_on_work + result.spent_on_switching
+    <= baseline + baseline / 10 + @follower.allowance
 
   // Until there's a forecast, the baseline's spending is the caller's own.
   claim if @follower.own is none { result.saved_by_forecasts == 0 and result.overruled == 0 }
@@ -288,8 +333,7 @@ pub fn Switcher.report(self) -> Report {
   // It stays within a fixed multiple of the planner's, plus a constant, at any prices.
   claim every dearest: Total {
     if is_every_switch_within(routes, dearest) {
-      result.spent_on_work + result.spent_on_switching + result.saved_by_forecasts
-        <= max(count - 1, 1) * (2 * count - 1) * (result.hindsight + dearest)
+      baseline <= max(count - 1, 1) * (2 * count - 1) * (result.hindsight + dearest)
     }
   } by {
     spending_is_bounded(@follower.baseline, dearest)
@@ -352,6 +396,20 @@ spec fn price_table<Mode: Owned + Copy + Equal, E>(
   }))
 }
 
+// The caller's forecast, without the rounds that no mode can serve.
+spec fn forecast_table<Mode: Owned + Copy + Equal, E>(
+  modes: [Mode],
+  length: Size,
+  forecast_cost: fn(Size, Mode) -> Cost? fails E,
+) -> [List<Cost?>] {
+  decreases length
+
+  if length == 0 { return [] }
+  earlier = forecast_table(modes, length - 1, forecast_cost)
+  last = modes.map(mode => forecast_cost(length - 1, mode) catch _ { none })
+  if last.all(cost => cost is none) { earlier } else { earlier + [last] }
+}
+
 // A mode's place in the list. One that isn't listed gets a number that no conversion has.
 spec fn Switcher.number_of(self, mode: Mode) -> Size { @modes.find(mode) else @modes.size }
 
@@ -368,11 +426,49 @@ spec fn Switcher.is_switch(self, links: [Link], from: Mode, to: Mode) -> Bool {
   is_chain(@follower.baseline.hindsight.routes.direct, links, @number_of(from), @number_of(to))
 }
 
+// Whether a decision keeps the rules that no forecast may break. Its mode can serve the round, it
+// gets there by the cheapest chain, and it leaves a mode that can serve only for cheaper work.
+spec fn Switcher.is_harmless(
+  self,
+  before: Switcher<Mode>,
+  costs: [Cost?],
+  decision: Decision<Mode>,
+) -> Bool {
+  from = @modes.find(before.mode()) else return false
+  to = @modes.find(decision.mode) else return false
+  costs.size == @modes.size
+    and @mode() == decision.mode
+    and costs[to] == decision.work_cost
+    and decision.conversions.is_empty() == (to == from)
+    and (if to != from and costs[from] is some(staying) { decision.work_cost < staying })
+    and @is_switch(@links_of(decision.conversions), before.mode(), decision.mode)
+    and every other: Chain {
+      if @is_switch(other.links, before.mode(), decision.mode) {
+        decision.conversions.sum(step => step.cost) <= price_of(other.links)
+      }
+    }
+}
+
+// Whether the baseline and the planner were given just the real round, and the mode and the verdict
+// are the ones that the forecast and the limit call for.
+spec fn Switcher.is_decided(
+  self,
+  before: Switcher<Mode>,
+  costs: [Cost?],
+  forecast: [List<Cost?>],
+  decision: Decision<Mode>,
+) -> Bool {
+  is_round_played(before.follower.baseline, costs, @follower.baseline)
+    and is_ruled(before.follower, costs, forecast, decision.forecast, @follower)
+    and (@follower.own is none) == (before.follower.own is none and forecast.is_empty())
+}
+
 // Whether the report has grown by one round, and by just what the decision costs.
 spec fn is_charged<Mode: Owned>(before: Report, decision: Decision<Mode>, after: Report) -> Bool {
   price = decision.conversions.sum(step => step.cost)
   after.rounds == before.rounds + 1
     and after.switches == before.switches + (if decision.conversions.is_empty() { 0 } else { 1 })
+    and after.overruled == before.overruled + (if decision.forecast is :overruled { 1 } else { 0 })
     and after.spent_on_work == before.spent_on_work + decision.work_cost
     and after.spent_on_switching == before.spent_on_switching + price
 }

@@ -139,5 +139,6 @@ pub fn asks_after_failing_in_setup(
 
 // Beyond these limits, one more round could overflow a total.
 spec fn has_room(report: Report) -> Bool {
-  report.rounds < Int.max_value() and report.spent_on_work + report.spent_on_switching <= 1 << 126
+  spent = report.spent_on_work + report.spent_on_switching
+  report.rounds < Int.max_value() and max(spent, spent + report.saved_by_forecasts) <= 1 << 126
 }

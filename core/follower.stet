@@ -1,9 +1,9 @@
 // Follows forecasts for as long as it can afford to be wrong, and otherwise follows the baseline.
 
 import ./costs { Cost, Total }
-import ./forecast { propose }
-import ./policy { Move, Policy }
-import ./routes { Routes }
+import ./forecast { are_rounds, is_proposal, propose }
+import ./policy { Move, Policy, is_round_played, price_now }
+import ./routes { Routes, is_chain, no_detour_is_cheaper, price_of }
 
 pub type Verdict = followed | overruled | no_forecast
 
@@ -14,6 +14,21 @@ pub type Follower {
   // It's none until the first forecast, so a program that gives none doesn't keep two accounts.
   pub readonly own: Account? = none,
 }
+  claim if @own is some(own) {
+    own.mode < @baseline.hindsight.routes.mode_count()
+      and own.spent_on_work >= 0
+      and own.spent_on_switching >= 0
+      and 0 <= own.switches <= @baseline.rounds
+      and 0 <= own.overruled <= @baseline.rounds
+  }
+  claim if @own is some(own) { own.total() + own.saved == total_of(@baseline) }
+  // The planner could have done what the program did, so it never looks worse.
+  claim if @own is some(own) { @baseline.hindsight.ending_in[own.mode] <= own.total() }
+  // The program could rejoin the baseline now, and still be within the limit.
+  claim if @own is some(own) {
+    own.total() + @baseline.hindsight.routes.cost(own.mode, @baseline.mode)
+      <= limit_for(@baseline, @allowance)
+  }
 
 // Where the program is, and what it has been told to pay.
 pub data Account {
@@ -27,6 +42,8 @@ pub data Account {
 }
 
 pub fn Follower.new(take routes: Routes, start: Size, allowance: Cost) -> Follower {
+  require start < routes.mode_count()
+
   Follower { baseline: Policy.new(routes, start), allowance }
 }
 
@@ -48,6 +65,13 @@ pub inline fn Follower.play(
   round: [Cost?],
   forecast: [List<Cost?>],
 ) -> (Move, Verdict)? {
+  proved require round.size == @mode_count() and are_rounds(round.size, forecast)
+  claim (result is none) == round.all(cost => cost is none)
+  claim if result is none { identical(self, old self) }
+  claim if result is some((move, verdict)) {
+    is_played(old self, round, forecast, move, verdict, self)
+  }
+
   if @own is none and forecast.is_empty() { return (try @baseline.play(round), :no_forecast) }
   @play_on_own_account(round, forecast)
 }
@@ -57,6 +81,15 @@ fn Follower.play_on_own_account(
   round: [Cost?],
   forecast: [List<Cost?>],
 ) -> (Move, Verdict)? {
+  proved require round.size == @mode_count() and are_rounds(round.size, forecast)
+  proved require @own is not none or not forecast.is_empty()
+  claim (result is none) == round.all(cost => cost is none)
+  claim if result is none { identical(self, old self) }
+  claim if result is some((move, verdict)) {
+    is_played(old self, round, forecast, move, verdict, self)
+  }
+
+  spec past = @baseline
   account = @account()
   baseline_move = try @baseline.play(round)
   routes = @baseline.hindsight.routes
@@ -76,6 +109,10 @@ fn Follower.play_on_own_account(
 
   work_cost = work_in(mode, round)
   switch_cost = routes.cost(account.mode, mode)
+  proof no_detour_is_cheaper(routes, account.mode, past.mode, @baseline.mode)
+  prove past.hindsight.score(round, mode, mode) is some(score)
+    and @baseline.hindsight.ending_in[mode] <= score
+  prove past.hindsight.ending_in[mode] <= spent + switch_cost
   @own = Account {
     mode,
     switches: account.switches + if mode == account.mode { 0 } else { 1 },
@@ -96,4 +133,81 @@ fn fallback(current: Size, round: [Cost?], baseline_move: Move) -> Size {
 
 fn work_in(mode: Size, round: [Cost?]) -> Cost {
   round[mode] else panic("the chosen mode can serve the round")
+}
+
+// The rest of this file is for the claims, and is never compiled.
+
+spec fn Follower.mode_count(self) -> Int { @baseline.hindsight.routes.mode_count() }
+
+spec fn Account.total(self) -> Int { @spent_on_work + @spent_on_switching }
+
+spec fn total_of(baseline: Policy) -> Int { baseline.spent_on_work + baseline.spent_on_switching }
+
+spec fn limit_for(baseline: Policy, allowance: Int) -> Int {
+  total_of(baseline) + total_of(baseline) / 10 + allowance
+}
+
+// All that's promised of a round that's played.
+spec fn is_played(
+  before: Follower,
+  round: [Cost?],
+  forecast: [List<Cost?>],
+  move: Move,
+  verdict: Verdict,
+  after: Follower,
+) -> Bool {
+  (earlier, later) = (before.account(), after.account())
+  is_round_played(before.baseline, round, after.baseline)
+    and is_ruled(before, round, forecast, verdict, after)
+    and is_sound(after.baseline.hindsight.routes, earlier.mode, round, move)
+    and after.allowance == before.allowance
+    and (after.own is none) == (before.own is none and forecast.is_empty())
+    and later.mode == move.mode
+    and later.switches == earlier.switches + (if move.chain.is_empty() { 0 } else { 1 })
+    and later.overruled == earlier.overruled + (if verdict is :overruled { 1 } else { 0 })
+    and later.spent_on_work == earlier.spent_on_work + move.work_cost
+    and later.spent_on_switching == earlier.spent_on_switching + price_of(move.chain)
+}
+
+// Whether a move goes by the cheapest chain to a mode that can serve the round, and leaves one that
+// can only for cheaper work.
+spec fn is_sound(routes: Routes, from: Size, round: [Cost?], move: Move) -> Bool {
+  round.size == routes.mode_count()
+    and from < round.size
+    and move.mode < round.size
+    and round[move.mode] == move.work_cost
+    and is_chain(routes.direct, move.chain, from, move.mode)
+    and (every link in move.chain { link.from < round.size and link.to < round.size })
+    and price_of(move.chain) == routes.cost(from, move.mode)
+    and move.chain.is_empty() == (move.mode == from)
+    and if move.mode != from and round[from] is some(staying) { move.work_cost < staying }
+}
+
+// Whether a round's verdict and its mode are the ones that the rules call for.
+pub spec fn is_ruled(
+  before: Follower,
+  round: [Cost?],
+  forecast: [List<Cost?>],
+  verdict: Verdict,
+  after: Follower,
+) -> Bool {
+  (from, to) = (before.account().mode, after.account().mode)
+  baseline = after.baseline
+  routes = baseline.hindsight.routes
+  if not (round.size == routes.mode_count() and from < round.size) { return false }
+  baseline_work = round[baseline.mode] else return false
+  may_stay = round[from] is some(staying) and staying <= baseline_work
+  has_fallen_back = to == if may_stay { from } else { baseline.mode }
+  if forecast.is_empty() { return verdict is :no_forecast and has_fallen_back }
+
+  any proposal in 0..round.size {
+    is_proposal(baseline, from, round, forecast, proposal)
+      and price_now(routes, from, round, proposal) is some(price)
+      and if before.account().total() + price + routes.cost(proposal, baseline.mode)
+          <= limit_for(baseline, before.allowance) {
+            verdict is :followed and to == proposal
+          } else {
+            verdict is :overruled and has_fallen_back
+          }
+  }
 }
