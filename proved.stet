@@ -28,6 +28,18 @@ pub fn decide_with_any_costs(
   switcher.decide(mode => answers.get(mode) else fail NoEstimate {})
 }
 
+pub fn forecast_with_any_costs(
+  edit switcher: Switcher<Int>,
+  answers: Map<Int, Cost?>,
+  forecast: [Map<Int, Cost?>],
+) -> Decision<Int> {
+  switcher.decide_with_forecast(
+    mode => answers.get(mode) else fail NoEstimate {},
+    forecast.size,
+    (index, mode) => forecast[index].get(mode) else fail NoEstimate {},
+  )
+}
+
 pub fn read_any_switcher(switcher: Switcher<Int>) -> (Int, Report) {
   claim never panics
 
@@ -58,6 +70,18 @@ pub fn decide_with_float_modes(
   switcher.decide(mode => answers.get(mode.bits()) else fail NoEstimate {})
 }
 
+pub fn forecast_with_float_modes(
+  edit switcher: Switcher<F64>,
+  answers: Map<u64, Cost?>,
+  forecast: [Map<u64, Cost?>],
+) -> Decision<F64> {
+  switcher.decide_with_forecast(
+    mode => answers.get(mode.bits()) else fail NoEstimate {},
+    forecast.size,
+    (index, mode) => forecast[index].get(mode.bits()) else fail NoEstimate {},
+  )
+}
+
 // A variant whose cases hold nothing, a number or a Text.
 pub type Variant = plain | numbered(Int) | named(Text)
 
@@ -81,6 +105,18 @@ pub fn decide_with_variant_modes(
   switcher.decide(mode => answers.get(mode) else fail NoEstimate {})
 }
 
+pub fn forecast_with_variant_modes(
+  edit switcher: Switcher<Variant>,
+  answers: Map<Variant, Cost?>,
+  forecast: [Map<Variant, Cost?>],
+) -> Decision<Variant> {
+  switcher.decide_with_forecast(
+    mode => answers.get(mode) else fail NoEstimate {},
+    forecast.size,
+    (index, mode) => forecast[index].get(mode) else fail NoEstimate {},
+  )
+}
+
 // Returns the modes that a round asks about, even if it's then refused. Each is asked about once.
 pub fn questions_in_round(edit switcher: Switcher<Int>, answers: Map<Int, Cost>) -> List<Int> {
   claim result == switcher.modes
@@ -96,7 +132,32 @@ pub fn questions_in_round(edit switcher: Switcher<Int>, answers: Map<Int, Cost>)
   asked
 }
 
-// These two return whether a cost function is asked again after it has failed.
+// The same for a forecast, whose questions are each a round's index and a mode.
+pub fn questions_in_forecast(
+  edit switcher: Switcher<Int>,
+  answers: Map<Int, Cost>,
+  length: Size,
+  forecast: Map<(Int, Int), Cost>,
+  about: (Int, Int),
+) -> Int {
+  spec modes = (old switcher).modes
+  spec is_due =
+    modes.any(mode => answers.has(mode)) and 0 <= about.0 < length and modes.has(about.1)
+
+  tested claim result == if is_due { 1 } else { 0 }
+
+  var times = 0
+  _ = switcher.decide_with_forecast(mode => answers.get(mode), length, (index, mode) => {
+    if (index, mode) == about { times += 1 }
+    forecast.get((index, mode))
+  }) catch _ {
+    return times
+  }
+
+  times
+}
+
+// These three return whether a cost function is asked again after it has failed.
 pub fn asks_after_failing_in_round(edit switcher: Switcher<Int>, answers: Map<Int, Cost?>) -> Bool {
   claim not result
 
@@ -104,6 +165,29 @@ pub fn asks_after_failing_in_round(edit switcher: Switcher<Int>, answers: Map<In
   _ = switcher.decide(mode => {
     if has_failed { is_asked_again = true }
     answers.get(mode) else {
+      has_failed = true
+      fail NoEstimate {}
+    }
+  }) catch _ {
+    return is_asked_again
+  }
+
+  is_asked_again
+}
+
+pub fn asks_after_failing_in_forecast(
+  edit switcher: Switcher<Int>,
+  answers: Map<Int, Cost>,
+  forecast: [Map<Int, Cost?>],
+) -> Bool {
+  claim not result
+
+  var has_failed = false, is_asked_again = false
+  _ = switcher.decide_with_forecast(mode => answers.get(mode), forecast.size, (index, mode) => {
+    invariant not has_failed and not is_asked_again
+
+    if has_failed { is_asked_again = true }
+    forecast[index].get(mode) else {
       has_failed = true
       fail NoEstimate {}
     }
@@ -135,6 +219,32 @@ pub fn asks_after_failing_in_setup(
   }
 
   is_asked_again
+}
+
+// Returns whether the forecast is asked at all, which it's only for a round that can be served.
+pub fn asks_forecast(
+  edit switcher: Switcher<Int>,
+  answers: Map<Int, Cost?>,
+  forecast: [Map<Int, Cost?>],
+) -> Bool {
+  claim if result {
+    switcher.modes.all(mode => answers.has(mode))
+      and switcher.modes.any(mode => answers.get(mode) is some(some(_)))
+  }
+
+  var is_asked = false
+  _ = switcher.decide_with_forecast(
+    mode => answers.get(mode) else fail NoEstimate {},
+    forecast.size,
+    (index, mode) => {
+      is_asked = true
+      forecast[index].get(mode) else fail NoEstimate {}
+    },
+  ) catch _ {
+    return is_asked
+  }
+
+  is_asked
 }
 
 // Beyond these limits, one more round could overflow a total.

@@ -134,7 +134,8 @@ fn choose(hindsight: Hindsight, current: Size, round: [Cost?]) -> Size? {
   var best: Candidate? = none
   for mode, cost in round {
     invariant if best is some(leader) {
-      is_best_of_first(hindsight, current, round, mode, leader.mode)
+      leader.mode < mode
+        and is_best_of_first(hindsight, current, round, mode, leader.mode)
         and hindsight.score(round, leader.mode, current) == leader.score
         and price_now(hindsight.routes, current, round, leader.mode) == leader.price
     } else {
