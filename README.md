@@ -2,7 +2,7 @@
 Decides when changing representation, placement or strategy is worth the price of switching. You give
 the costs of converting between your modes and, each round, what the work would cost in each. It
 says which mode to use, by the work function algorithm, and compares its spending with that of a
-planner who knew every round in advance.
+planner who knew every round in advance. If you know what's coming, you can give it a forecast.
 
 Add it to a Stet program with `stet add PATH/TO/THIS/FOLDER local/modeswitch`.
 
@@ -38,10 +38,11 @@ It stays sparse for four rounds, converts for the fifth, and ends with
 
 | Call | What it does |
 |-|-|
-| `Switcher.new(modes, start, conversion_cost)` | `conversion_cost(from, to)` is the price of a direct conversion, or none if there isn't one. Fails with a `SetupError` if a mode is repeated or doesn't equal itself, `start` isn't listed, or some mode can't be reached from another. |
+| `Switcher.new(modes, start, conversion_cost, allowance = 0)` | `conversion_cost(from, to)` is the price of a direct conversion, or none if there isn't one. Fails with a `SetupError` if a mode is repeated or doesn't equal itself, `start` isn't listed, or some mode can't be reached from another. |
 | `decide(work_cost)` | Returns the `conversions` to run, in order, and then the `mode` to work in and its `work_cost`. The switcher takes it that you do so. Fails with `Unservable` if no mode can serve the round. |
+| `decide_with_forecast(work_cost, length, forecast_cost)` | The same, with a forecast of the next `length` rounds (below). Any decision's `forecast` is `:followed`, `:overruled` or `:no_forecast`. |
 | `mode()` | Returns the current mode. |
-| `report()` | Returns `rounds`, `switches`, `spent_on_work`, `spent_on_switching` and `hindsight`, with `spent()`, `regret()` and `ratio()`, which is none while `hindsight` is 0. |
+| `report()` | Returns `rounds`, `switches`, `spent_on_work`, `spent_on_switching` and `hindsight`, with `spent()`, `regret()` and `ratio()`, which is none while `hindsight` is 0. For forecasts it has `baseline()`, `saved_by_forecasts`, which may be negative, and the number of rounds `overruled`. |
 
 A mode is any value that has `==`, such as a variant, a number or a Text. One that holds a NaN
 doesn't equal itself, so it's refused.
@@ -60,23 +61,76 @@ rounds there are. bench/main.stet measured these times:
 | 100 | 6 ms | 32 µs |
 | 1,000 | 6 s | 3 ms |
 
+## Forecasts
+Left to itself, the switcher moves only after the evidence is in. A forecast lets it move on time.
+
+```stet
+import local/modeswitch { Cost, Switcher }
+
+// Each of three regions is cheap for eight hours a day.
+fn cost_at(hour: Int, region: Int) -> Cost {
+  if hour % 24 / 8 == region { 10 } else { 70 }
+}
+
+fn main() {
+  var switcher = Switcher<Int>.new([0, 1, 2], 0, (_, _) => 300, allowance: 1000)
+  for hour in 0..240 {
+    decision = switcher.decide_with_forecast(
+      region => cost_at(hour, region),
+      min(24, 239 - hour),
+      (index, region) => cost_at(hour + 1 + index, region),  // Index 0 is the next round.
+    )
+
+    for step in decision.conversions { Console.print("hour {hour}: move to {step.to}") }
+  }
+
+  report = switcher.report()
+  Console.print("spent {report.spent()}, baseline {report.baseline()}, best {report.hindsight}")
+}
+```
+
+It ends with `spent 11280, baseline 19680, best 11100`. The *baseline* is what you'd have done with no
+forecasts. However wrong they are, you never spend more than the *limit*: the baseline's spending,
+plus a tenth of it rounded down, plus your allowance. If this forecast always names the wrong region,
+the spending is 21,840.
+
+A forecast proposes this round's mode in the cheapest plan for the rounds that it covers, and counts
+for that decision alone. It's overruled if following it, and then switching to the baseline's mode,
+would pass the limit. Then, as with no forecast, you go to the baseline's mode, unless the work costs
+no more where you are. A forecast round that no mode can serve is left out.
+
+**Choosing the allowance.** It's what you're prepared to lose beyond that tenth, once for the
+switcher's whole life. Start with the price of your dearest switch there and back, which is enough
+for any first move that a forecast proposes. Each further such amount covers about one more switch
+made in vain. At 0, even a true forecast may be overruled until the tenth has grown large enough.
+What forecasts have saved can be lost again by later ones, since the limit is on the total.
+
+Each forecast round adds n² steps to the decision, and holds n costs in memory until it's made. With
+a forecast of 24 rounds, bench/forecast.stet measured 3 µs for 3 modes, 19 µs for 10, 2 ms for 100
+and 0.8 s for 1,000.
+
 ## What's proved
-These are proved of the calls that you make, for any number of modes, any costs and any rounds.
+These are proved of the calls that you make, for any number of modes, and any costs, rounds and
+forecasts.
 
 - A setup is accepted unless a mode is repeated or doesn't equal itself, `start` isn't listed, some
   mode can't be reached from another, or your cost function fails. The reason that a `SetupError`
   gives is true.
-- The hindsight figure is the exact minimum, at the costs that you gave: some plan for the rounds
-  seen costs that much, and none costs less. It's never more than what was spent.
+- The hindsight figure is the exact minimum, at the costs that you gave: some plan for the real
+  rounds costs that much, and none costs less. It's never more than what was spent.
 - A mode that can't serve the round is never chosen. A round is refused only if no mode can serve
   it or your cost function fails, and then nothing changes.
-- The mode that's chosen is the one that the work function algorithm picks, even in a tie. NOTES.md
-  has the rule.
+- The baseline's mode is the one that the work function algorithm picks from the real rounds alone,
+  even in a tie, and it's charged for just those moves. Until you give a forecast, its decisions and
+  its spending are yours, whatever the allowance.
+- Your spending is within the limit after every round.
+- A forecast's proposal starts the cheapest plan, even in a tie. It's followed just when the limit
+  allows, the decision says so, and otherwise you fall back as above. NOTES.md has the exact rules.
 - Every switch is a chain of your conversions, at your prices, and no chain is cheaper.
 - A round that costs the same everywhere causes no switch. In fact, a mode that can serve the round
   is only left for one where the round's work is cheaper.
 - The report's counts and spending start at zero, and grow by just what each decision says.
-- With n modes, the spending is at most k × (2n − 1) × (hindsight + the dearest switch), where a
+- With n modes, the baseline spends at most k × (2n − 1) × (hindsight + the dearest switch), where a
   switch is priced by its cheapest chain. Each of these gives a k:
 
   | If | k |
@@ -85,11 +139,12 @@ These are proved of the calls that you make, for any number of modes, any costs 
   | No switch costs more than a whole multiple of the switch back, up to 2^56 | that multiple |
   | There are two modes or more, at any prices, even free one way | n − 1 |
 
-- `decide` asks about each mode just once, unless your cost function fails. Neither `new` nor
-  `decide` asks it again after it has failed.
-- `new` and `decide` always end, even if free conversions form a circle. They don't panic, and nor
-  do `mode` and `report`. For `decide`, that's until 2^63 − 1 rounds or 2^126 units of spending,
-  past which an overflow is checked at run time.
+- `decide` asks about each mode just once, unless your cost function fails. No cost function is
+  asked again after it has failed. A forecast is asked only if the real round's costs were all
+  given, and some mode can serve it.
+- `new`, `decide` and `decide_with_forecast` always end, even if free conversions form a circle.
+- `new`, `decide`, `mode` and `report` don't panic. For `decide`, that's until 2^63 − 1 rounds, or
+  2^126 units of your spending or the baseline's, past which an overflow is checked at run time.
 
 ### Where the proofs stop
 - They take your cost function to be a table of answers, any of which may be none or a failure.
@@ -106,7 +161,8 @@ These are proved of the calls that you make, for any number of modes, any costs 
 - Modes that are bare Texts.
 - That `new` asks about each direction just once, and that a cost function's failure reaches you as
   it was.
-- `spent()`, `regret()`, `ratio()` and the wording of the failures.
+- That `decide_with_forecast` doesn't panic, and that it asks for each cost just once, in order.
+- `spent()`, `baseline()`, `regret()`, `ratio()` and the wording of the failures.
 
 tests/model.tests also checks the rules through the public calls, against an independent model, with
-up to 65 modes and costs near the largest Int.
+up to 65 modes, or 17 with forecasts, and costs near the largest Int.
