@@ -277,7 +277,6 @@ inline fn Switcher.play(edit self, round: [Cost?], forecast: [List<Cost?>]) -> D
   })
 
   prove @links_of(conversions) == move.chain
-  prove conversions.sum(step => step.cost) == price_of(move.chain)
   prove every other: Chain {
     if is_chain(
       @follower.baseline.hindsight.routes.direct,

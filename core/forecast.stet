@@ -32,7 +32,6 @@ fn mode_after(baseline: Policy, forecast: [List<Cost?>]) -> Size {
   var imagined = copy baseline
   spec var run = Run { states: [baseline] }
   for at, round in forecast {
-    invariant identical(imagined.hindsight.routes, baseline.hindsight.routes)
     invariant is_run(baseline, forecast[..at], run) and identical(run.states[at], imagined)
 
     _ = imagined.play(round)
@@ -51,11 +50,9 @@ fn costs_onward(routes: Routes, rounds: [List<Cost?>], end: Size) -> List<Total>
   proof no_rounds(routes, end, onward)
   for at, round in reverse rounds {
     invariant are_least_from_each(routes, rounds[at..], end, onward)
-    invariant can_switch_first(routes, onward)
 
     spec later = onward
     onward = List.filled_by(onward.size, from => best_step(routes, from, round, onward).score)
-    prove rounds[at..][1..] == rounds[at + 1..]
     proof one_round_earlier(routes, rounds[at..], end, later, onward)
   }
 
@@ -301,7 +298,6 @@ proof fn least_step_starts_least_plan(
       }
     }
   } by {
-    prove ([mode] + plan.modes)[1..] == plan.modes
     prove plan_cost(routes, from, rounds, Plan { modes: [mode] + plan.modes }, end) == total
   }
 }
