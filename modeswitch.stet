@@ -229,6 +229,7 @@ pub fn Switcher.decide_with_forecast<Mode: Owned + Copy + Equal, E>(
 
   spec costs = before.modes.map(mode => work_cost(mode) catch _ { none })
 
+  // Only by failing can a forecast stop a round from being decided.
   claim succeeds == (is_answered and costs.any(cost => cost is not none) and is_forecast_answered)
   claim if fails Unservable(_) { is_answered and costs.all(cost => cost is none) }
   claim if fails { identical(self, before) }

@@ -157,7 +157,7 @@ pub fn questions_in_forecast(
   times
 }
 
-// These three return whether a cost function is asked again after it has failed.
+// These four return whether a cost function is asked again after it has failed.
 pub fn asks_after_failing_in_round(edit switcher: Switcher<Int>, answers: Map<Int, Cost?>) -> Bool {
   claim not result
 
@@ -169,6 +169,31 @@ pub fn asks_after_failing_in_round(edit switcher: Switcher<Int>, answers: Map<In
       fail NoEstimate {}
     }
   }) catch _ {
+    return is_asked_again
+  }
+
+  is_asked_again
+}
+
+pub fn asks_after_failing_before_forecast(
+  edit switcher: Switcher<Int>,
+  answers: Map<Int, Cost?>,
+  forecast: [Map<Int, Cost>],
+) -> Bool {
+  claim not result
+
+  var has_failed = false, is_asked_again = false
+  _ = switcher.decide_with_forecast(
+    mode => {
+      if has_failed { is_asked_again = true }
+      answers.get(mode) else {
+        has_failed = true
+        fail NoEstimate {}
+      }
+    },
+    forecast.size,
+    (index, mode) => forecast[index].get(mode),
+  ) catch _ {
     return is_asked_again
   }
 

@@ -1,0 +1,24 @@
+type Few = Int where 0 <= it <= 3
+
+// A Switcher can't be generated, so nothing else would try the function's tested claim.
+test "each forecast cost is asked once, whether or not its round is left out" (
+  answers: [Cost?; 3],
+  length: Few,
+  forecast: [[Cost?; 3]; 3],
+) {
+  var now = Map<Int, Cost>(), later = Map<(Int, Int), Cost>()
+  for mode in 0..3 {
+    if answers[mode] is some(cost) { now[mode] = cost }
+    for index in 0..3 {
+      if forecast[index][mode] is some(cost) { later[(index, mode)] = cost }
+    }
+  }
+
+  var switcher = Switcher<Int>.new([0, 1, 2], 0, (_, _) => 5)
+  for index in 0..=3 {
+    for mode in 0..3 {
+      times = questions_in_forecast(edit switcher, now, length, later, (index, mode))
+      expect times == if index < length and not now.is_empty() { 1 } else { 0 }
+    }
+  }
+}
