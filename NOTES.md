@@ -1,10 +1,13 @@
 # Notes
 
 ## Open questions
-- **Does "work as written" cover a pattern that lists every field of a Decision or a Report?** Both
-  have to say more now, and Stet refuses such a pattern once a record gains a field, until it ends
-  with `..`. We take it that it doesn't. The new fields have defaults, so a program that reads,
-  builds or compares these records is unaffected. One that prints a whole record shows them too.
+- **Should a stay hold me in a mode that can't serve the round?** The least stay's ticket holds every
+  switch during a stay, but doesn't lift rule 2. We keep the rule, so that switch goes ahead.
+- **Should a stay hold me past the limit?** The ticket doesn't lift rule 9 either, and one held round
+  can cost any amount. We keep the rule, even with no forecasts, so a switch goes ahead if holding it
+  could pass the limit. With a small allowance, such as the default of 0, that can cut stays short.
+- **Should `saved_by_forecasts` have another name?** It's still the baseline's spending less mine, so
+  it now includes what stays saved or cost. We keep the name, since programs use it.
 
 ## Rules that must always hold
 1. The hindsight figure is the exact minimum for the rounds seen: some plan costs that much, and no
@@ -16,15 +19,18 @@
 5. The spending that's reported is just what I was told to pay, and a refused round changes nothing.
 6. I'm never left thrashing, or stuck in a bad mode: the baseline's spending stays within a fixed
    multiple of the planner's, plus a constant, even if a switch is free one way. If I give no
-   forecast, its decisions and its spending are mine, whatever the allowance.
+   forecast and no least stay above 1, its decisions and its spending are mine, whatever the allowance.
 7. A valid setup is never refused, however many modes it has, and a refusal gives a true reason.
 8. My cost functions are asked once for each direction at setup, and once for each mode in a round,
    real or forecast. The forecast is asked last, and only if the real round can be served. After a
    failure nothing more is asked, and nothing changes, in the baseline either.
-9. However wrong my forecasts are, my spending is within the limit after every round.
-10. No forecast ever changes the hindsight figure or the baseline's spending, which is exactly what
-    I'd have spent without forecasts.
+9. However wrong my forecasts are, and however long my least stay, my spending is within the limit
+   after every round.
+10. No forecast or least stay ever changes the hindsight figure or the baseline's spending, which is
+    exactly what I'd have spent with neither.
 11. Whatever the forecast, I leave a mode that can serve the round only for cheaper work in it.
+12. With a least stay of 0 or 1, or none, no round is held, and no decision or figure is affected.
+13. A held round has no conversions, and I'm charged just its work in the mode that I'm in.
 
 ## Other rules
 - Every mode has to be reachable from every other, so a conversion with no way back is refused.
@@ -32,9 +38,9 @@
 - In a round, the switch comes first, and all of the work is then done in the new mode.
 - The planner starts in the same mode as the program, pays the same prices, and may end anywhere.
 - A chain may pass through a mode that can't serve the round, since no work is done there.
-- The baseline is a switcher that has the same real rounds and no forecasts. Its choice has the least
-  sum of the cheapest earlier history that ends in that mode, this round's work in it, and the
-  cheapest chain from it back to the baseline's current mode.
+- The baseline is a switcher that has the same real rounds, no forecasts and no stays. Its choice has
+  the least sum of the cheapest earlier history that ends in that mode, this round's work in it, and
+  the cheapest chain from it back to the baseline's current mode.
 - The limit is the baseline's spending, including this round, plus a tenth of that rounded down, plus
   the allowance.
 - A forecast's proposal is this round's mode in the cheapest plan that starts in my mode, serves this
@@ -46,3 +52,9 @@
 - When overruled, or with no forecast, I go to the baseline's mode for this round, unless my own can
   serve the round at no greater work cost.
 - A switch counts once in the report, however many conversions it takes.
+- Every switch starts a stay, even one that cuts another short, and its own round is the first. The
+  starting mode has none. Refused and failed rounds don't count towards one.
+- A round is first decided as if there were no stay, from the mode that I'm really in. If that's a
+  switch during a stay, the round is held, provided that my mode can serve it, and that my spending so
+  far, its work there and the cheapest chain on to the baseline's mode are within the limit.
+- A held switch isn't remembered. A forecast in a held round counts as overruled.
