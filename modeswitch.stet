@@ -6,7 +6,7 @@
 pub module
 
 import ./core/costs
-import ./core/follower { Follower, is_ruled }
+import ./core/follower { Follower, Ruling, is_ruled }
 import ./core/forecast { are_rounds }
 import ./core/policy {
   is_best_of_first, is_every_switch_within, is_round_played, is_skew_at_most, spending_is_bounded,
@@ -272,7 +272,7 @@ inline fn Switcher.play(edit self, round: [Cost?], forecast: [List<Cost?>]) -> D
   claim if succeeds { @is_decided(before, round, forecast, result) }
   claim if succeeds { is_charged(before.report(), result, @report()) }
 
-  (move, verdict) = @follower.play(round, forecast) else fail Unservable {}
+  Ruling { move, verdict, .. } = @follower.play(round, forecast) else fail Unservable {}
   conversions = move.chain.map(link => {
     Conversion { from: @modes[link.from], to: @modes[link.to], cost: link.cost }
   })

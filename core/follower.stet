@@ -1,4 +1,5 @@
 // Follows forecasts for as long as it can afford to be wrong, and otherwise follows the baseline.
+// After a switch it stays put for a while, if it can afford that too.
 
 import ./costs { Cost, Total }
 import ./forecast { are_rounds, is_proposal, propose }
@@ -7,11 +8,16 @@ import ./routes { Routes, is_chain, no_detour_is_cheaper, price_of }
 
 pub type Verdict = followed | overruled | no_forecast
 
+// A number of rounds.
+pub type Stay = Int where it >= 0
+
 pub type Follower {
-  // What would have been done with no forecasts. It's only ever given the real rounds.
+  // What would have been done with no forecasts or stays. It's only ever given the real rounds.
   pub readonly baseline: Policy,
   pub readonly allowance: Cost,
-  // It's none until the first forecast, so a program that gives none doesn't keep two accounts.
+  pub readonly least_stay: Stay,
+  // Unless there are stays, it's none until the first forecast. So a program that uses neither
+  // doesn't keep two accounts.
   pub readonly own: Account? = none,
 }
   claim if @own is some(own) {
@@ -39,12 +45,29 @@ pub data Account {
   // How much less has been spent than by the baseline. It's negative if more has.
   saved: Total = 0,
   overruled: Int = 0,
+  held: Int = 0,
+  // How many of the coming rounds are in the last switch's stay.
+  stay_left: Stay = 0,
 }
 
-pub fn Follower.new(take routes: Routes, start: Size, allowance: Cost) -> Follower {
+// What to do in a round, and why.
+pub data Ruling { move: Move, verdict: Verdict = :no_forecast, is_held: Bool = false }
+
+pub fn Follower.new(
+  take routes: Routes,
+  start: Size,
+  allowance: Cost,
+  least_stay: Stay = 0,
+) -> Follower {
   require start < routes.mode_count()
 
-  Follower { baseline: Policy.new(routes, start), allowance }
+  opening = Account { mode: start, switches: 0, spent_on_work: 0, spent_on_switching: 0 }
+  Follower {
+    baseline: Policy.new(routes, start),
+    allowance,
+    least_stay,
+    own: if least_stay > 1 { opening } else { none },
+  }
 }
 
 pub fn Follower.account(self) -> Account {
@@ -59,35 +82,24 @@ pub fn Follower.account(self) -> Account {
 // Plays a round. The forecast may be empty, and some mode has to be able to serve each of its
 // rounds. If no mode can serve the real one, returns none and changes nothing.
 //
-// It's inline, as its caller is, so that a program with no forecasts pays for just the baseline.
-pub inline fn Follower.play(
-  edit self,
-  round: [Cost?],
-  forecast: [List<Cost?>],
-) -> (Move, Verdict)? {
+// It's inline, as its caller is, so a program with no forecasts or stays pays for just the
+// baseline.
+pub inline fn Follower.play(edit self, round: [Cost?], forecast: [List<Cost?>]) -> Ruling? {
   proved require round.size == @mode_count() and are_rounds(round.size, forecast)
   claim (result is none) == round.all(cost => cost is none)
   claim if result is none { identical(self, old self) }
-  claim if result is some((move, verdict)) {
-    is_played(old self, round, forecast, move, verdict, self)
-  }
+  claim if result is some(ruling) { is_played(old self, round, forecast, ruling, self) }
 
-  if @own is none and forecast.is_empty() { return (try @baseline.play(round), :no_forecast) }
+  if @own is none and forecast.is_empty() { return Ruling { move: try @baseline.play(round) } }
   @play_on_own_account(round, forecast)
 }
 
-fn Follower.play_on_own_account(
-  edit self,
-  round: [Cost?],
-  forecast: [List<Cost?>],
-) -> (Move, Verdict)? {
+fn Follower.play_on_own_account(edit self, round: [Cost?], forecast: [List<Cost?>]) -> Ruling? {
   proved require round.size == @mode_count() and are_rounds(round.size, forecast)
   proved require @own is not none or not forecast.is_empty()
   claim (result is none) == round.all(cost => cost is none)
   claim if result is none { identical(self, old self) }
-  claim if result is some((move, verdict)) {
-    is_played(old self, round, forecast, move, verdict, self)
-  }
+  claim if result is some(ruling) { is_played(old self, round, forecast, ruling, self) }
 
   spec past = @baseline
   account = @account()
@@ -99,16 +111,28 @@ fn Follower.play_on_own_account(
   if not forecast.is_empty() {
     proposal = propose(@baseline, account.mode, round, forecast)
     price = routes.cost(account.mode, proposal) + work_in(proposal, round)
+    verdict = if spent + price <= budget(@baseline, @allowance, proposal) {
+      :followed
+    } else {
+      :overruled
+    }
 
-    // With this kept back, falling in behind the baseline can never pass the limit later.
-    reserve = routes.cost(proposal, @baseline.mode)
-    limit = @baseline.spent() + @baseline.spent() / 10 + @allowance
-    verdict = if spent + price + reserve <= limit { :followed } else { :overruled }
     if verdict is :followed { mode = proposal }
+  }
+
+  // A stay gives way if its mode can't serve the round, or can't do so within the limit.
+  is_held = mode != account.mode
+    and account.stay_left > 0
+    and round[account.mode] is some(staying)
+    and spent + staying <= budget(@baseline, @allowance, account.mode)
+  if is_held {
+    mode = account.mode
+    if verdict is :followed { verdict = :overruled }
   }
 
   work_cost = work_in(mode, round)
   switch_cost = routes.cost(account.mode, mode)
+  stay = if mode == account.mode { account.stay_left } else { @least_stay }
   proof no_detour_is_cheaper(routes, account.mode, past.mode, @baseline.mode)
   prove past.hindsight.score(round, mode, mode) is some(score)
     and @baseline.hindsight.ending_in[mode] <= score
@@ -120,9 +144,22 @@ fn Follower.play_on_own_account(
     spent_on_switching: account.spent_on_switching + switch_cost,
     saved: @baseline.spent() - (spent + switch_cost + work_cost),
     overruled: account.overruled + if verdict is :overruled { 1 } else { 0 },
+    held: account.held + if is_held { 1 } else { 0 },
+    stay_left: if stay > 0 { stay - 1 } else { 0 },
   }
 
-  (Move { chain: routes.chain(account.mode, mode), mode, work_cost }, verdict)
+  Ruling {
+    move: Move { chain: routes.chain(account.mode, mode), mode, work_cost },
+    verdict,
+    is_held,
+  }
+}
+
+// The most that a program in `mode` may have spent. It's the limit, less the switch to the
+// baseline's mode. With that kept back, falling in behind the baseline can never pass the limit.
+fn budget(baseline: Policy, allowance: Cost, mode: Size) -> Total {
+  limit = baseline.spent() + baseline.spent() / 10 + allowance
+  limit - baseline.hindsight.routes.cost(mode, baseline.mode)
 }
 
 // Where to go when there's no forecast to follow.
@@ -152,10 +189,10 @@ spec fn is_played(
   before: Follower,
   round: [Cost?],
   forecast: [List<Cost?>],
-  move: Move,
-  verdict: Verdict,
+  ruling: Ruling,
   after: Follower,
 ) -> Bool {
+  Ruling { move, verdict, .. } = ruling
   (earlier, later) = (before.account(), after.account())
   is_round_played(before.baseline, round, after.baseline)
     and is_ruled(before, round, forecast, verdict, after)

@@ -1,10 +1,10 @@
-fn two_modes(allowance: Cost) -> Follower {
-  Follower.new(Routes.new([[none, 60], [40, none]]), 0, allowance)
+fn two_modes(allowance: Cost, least_stay: Stay = 0) -> Follower {
+  Follower.new(Routes.new([[none, 60], [40, none]]), 0, allowance, least_stay)
 }
 
 fn Follower.outcome(edit self, round: [Cost?], forecast: [List<Cost?>]) -> (Size, Verdict)? {
-  (move, verdict) = try @play(round, forecast)
-  (move.mode, verdict)
+  ruling = try @play(round, forecast)
+  (ruling.move.mode, ruling.verdict)
 }
 
 fn Follower.paid(self) -> Total { @account().spent_on_work + @account().spent_on_switching }
@@ -56,4 +56,50 @@ test "a round that no mode can serve changes nothing, whatever its forecast" {
   var follower = two_modes(100)
   expect follower.play([none, none], [[90, 50]]) is none
   expect follower.account().mode == 0 and follower.paid() == 0 and follower.baseline.rounds == 0
+}
+
+// Plays a round with no forecast, and returns its mode and whether it was held.
+fn Follower.step(edit self, round: [Cost?]) -> (Size, Bool)? {
+  ruling = try @play(round, [])
+  (ruling.move.mode, ruling.is_held)
+}
+
+test "a stay begins with its switch, and holds the rest of its rounds" {
+  least_stay = each(0..6)
+  var follower = two_modes(1000, least_stay)
+  expect follower.step([200, 50]) == (1, false)
+  for _ in 1..least_stay { expect follower.step([10, 150]) == (1, true) }
+  expect follower.step([10, 150]) == (0, false)
+}
+
+test "a stay gives way if its mode can't serve, and that switch starts a whole new one" {
+  var follower = two_modes(1000, 3)
+  expect follower.step([200, 50]) == (1, false)
+  expect follower.step([10, none]) == (0, false)
+  for _ in 0..2 { expect follower.step([200, 50]) == (0, true) }
+  expect follower.step([200, 50]) == (1, false)
+}
+
+test "a round is held right up to the limit, with the way back kept in reserve" {
+  // The baseline spends 160, so the limit is 176 and the allowance. Holding needs 110 + 150 + 40.
+  (allowance, expected, paid) = each((124, (1, true), 300), (123, (0, false), 160))
+  var follower = two_modes(allowance, 3)
+  expect follower.step([200, 50]) == (1, false)
+  expect follower.step([10, 150]) == expected
+
+  // This forces the way back, and adds nothing to the limit.
+  expect follower.step([0, none]) == (0, false)
+  expect follower.paid() == paid and follower.baseline.spent() == 160
+}
+
+test "even the longest stay can't push the spending past the limit" {
+  allowance = each(0, 124, 1000)
+  var follower = two_modes(allowance, Int.max_value())
+  expect follower.step([200, 50]) == (1, false)
+  for _ in 0..100 {
+    _ = follower.play([10, 150], [])
+    expect 10 * (follower.paid() - allowance) <= 11 * follower.baseline.spent()
+  }
+
+  expect follower.account().mode == 0
 }
