@@ -22,6 +22,9 @@ pub type Cost = costs.Cost
 // A sum of costs, which is an i128 so that it can't overflow.
 pub type Total = costs.Total
 
+// A number of rounds: an Int that isn't negative.
+pub type Stay = follower.Stay
+
 // A Mode is any value of yours that equals itself, such as a variant or a Text, but not a NaN.
 pub type Switcher<Mode: Owned + Copy + Equal> {
   internal readonly modes: List<Mode>,
@@ -44,6 +47,8 @@ pub data Decision<Mode: Owned> {
   mode: Mode,
   work_cost: Cost,
   forecast: Verdict = :no_forecast,
+  // Whether a stay kept this round from being a switch.
+  is_held: Bool = false,
 }
 
 // What became of a round's forecast: `:followed`, `:overruled` or `:no_forecast`.
@@ -78,13 +83,17 @@ Unservable is Shown {
 // It's asked once for each direction between two different modes. Every mode has to be reachable
 // from every other by some chain, since a one-way move could strand the program.
 //
-// `allowance` is the most that wrong forecasts may cost over the switcher's whole life, beyond a
-// tenth of what it would have spent without them.
+// `allowance` is the most that wrong forecasts and stays may cost over the switcher's whole life,
+// beyond a tenth of what it would have spent without them.
+//
+// Each switch starts a stay of `least_stay` rounds, counting its own. Another switch in that time
+// is held, unless the mode can't serve the round, or holding could cost more than is allowed.
 pub fn Switcher.new<Mode: Owned + Copy + Equal, E>(
   modes: [Mode],
   start: Mode,
   conversion_cost: fn(Mode, Mode) -> Cost? fails E,
   allowance: Cost = 0,
+  least_stay: Stay = 0,
 ) -> Switcher<Mode> fails SetupError<Mode> | E {
   spec prices = price_table(modes, conversion_cost)
   spec is_answered = every from in modes {
@@ -134,7 +143,7 @@ pub fn Switcher.new<Mode: Owned + Copy + Equal, E>(
   direct =
     modes.map(from => modes.map(to => if from == to { none } else { conversion_cost(from, to) }))
   routes = Routes.new(direct) catch gap { fail :no_route(modes[gap.from], modes[gap.to]) }
-  Switcher { modes, follower: Follower.new(routes, first, allowance) }
+  Switcher { modes, follower: Follower.new(routes, first, allowance, least_stay) }
 }
 
 // The mode of the last decision, or the starting mode if there hasn't been one.
@@ -272,7 +281,7 @@ inline fn Switcher.play(edit self, round: [Cost?], forecast: [List<Cost?>]) -> D
   claim if succeeds { @is_decided(before, round, forecast, result) }
   claim if succeeds { is_charged(before.report(), result, @report()) }
 
-  Ruling { move, verdict, .. } = @follower.play(round, forecast) else fail Unservable {}
+  Ruling { move, verdict, is_held } = @follower.play(round, forecast) else fail Unservable {}
   conversions = move.chain.map(link => {
     Conversion { from: @modes[link.from], to: @modes[link.to], cost: link.cost }
   })
@@ -296,7 +305,13 @@ inline fn Switcher.play(edit self, round: [Cost?], forecast: [List<Cost?>]) -> D
     )
   }
 
-  Decision { conversions, mode: @modes[move.mode], work_cost: move.work_cost, forecast: verdict }
+  Decision {
+    conversions,
+    mode: @modes[move.mode],
+    work_cost: move.work_cost,
+    forecast: verdict,
+    is_held,
+  }
 }
 
 // How the decisions so far compare with those of a planner who knew every round in advance.
@@ -307,10 +322,12 @@ pub data Report {
   spent_on_switching: Total,
   // The least that these rounds could have cost, from the same starting mode.
   hindsight: Total,
-  // The baseline's spending, less what was spent. It's negative if forecasts have done harm.
+  // The baseline's spending, less what was spent. It's negative if forecasts or stays did harm.
   saved_by_forecasts: Total = 0,
   // The number of rounds whose forecast was overruled.
   overruled: Int = 0,
+  // The number of rounds that were held.
+  held: Int = 0,
 }
 
 pub fn Switcher.report(self) -> Report {
@@ -359,12 +376,13 @@ pub fn Switcher.report(self) -> Report {
     hindsight: @follower.baseline.hindsight.best(),
     saved_by_forecasts: account.saved,
     overruled: account.overruled,
+    held: account.held,
   }
 }
 
 pub fn Report.spent(self) -> Total { @spent_on_work + @spent_on_switching }
 
-// What would have been spent if no forecast had ever been given.
+// What would have been spent with no forecasts and no least stay.
 pub fn Report.baseline(self) -> Total { @spent() + @saved_by_forecasts }
 
 // How much more was spent than the planner would have spent.

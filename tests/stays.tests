@@ -1,0 +1,176 @@
+// Worked cases of a least stay, through the public calls.
+
+import modeswitch { Conversion, Cost, Report, Stay, Switcher, Total, Unservable }
+
+type Storage = sparse | dense
+
+// A round's cost when sparse, and when dense.
+type Round = (Cost?, Cost?)
+
+const heavy: Round = (200, 50)
+const light: Round = (10, 150)
+const busy: Round = (90, 50)
+
+fn cost_in(storage: Storage, round: Round) -> Cost? {
+  if storage is :sparse { round.0 } else { round.1 }
+}
+
+fn conversion_cost(_from: Storage, to: Storage) -> Cost? {
+  if to is :dense { 60 } else { 40 }
+}
+
+fn staying(least_stay: Stay, allowance: Cost = 1000) -> Switcher<Storage> {
+  Switcher<Storage>.new(Storage.all, :sparse, conversion_cost, allowance, least_stay)
+}
+
+// Describes the decision, as in "dense held overruled".
+fn play(edit switcher: Switcher<Storage>, round: Round, forecast: [Round] = []) -> Text {
+  decision = if forecast.is_empty() {
+    switcher.decide(storage => cost_in(storage, round))
+  } else {
+    switcher.decide_with_forecast(
+      storage => cost_in(storage, round),
+      forecast.size,
+      (index, storage) => cost_in(storage, forecast[index]),
+    )
+  }
+
+  var words = "{decision.mode}"
+  if decision.is_held { words.add(" held") }
+  if decision.forecast is not :no_forecast { words.add(" {decision.forecast}") }
+  words
+}
+
+fn play_all(edit switcher: Switcher<Storage>, rounds: [Round]) -> Text {
+  rounds.map(round => play(edit switcher, round)).join(", ")
+}
+
+// What was spent by the caller, the baseline and the planner.
+fn totals(report: Report) -> (Total, Total, Total) {
+  (report.spent(), report.baseline(), report.hindsight)
+}
+
+// The switcher has a least stay of 3, and has played one heavy round.
+fn check_rest_of_stay(edit switcher: Switcher<Storage>) {
+  expect switcher.report().spent() == 110
+  for (expected, spent) in [("dense held", 260), ("dense held", 410), ("sparse", 460)] {
+    expect play(edit switcher, light) == expected
+    expect switcher.report().spent() == spent
+  }
+
+  report = switcher.report()
+  expect totals(report) == (460, 180, 180) and report.rounds == 4
+  expect report.switches == 2 and report.held == 2 and report.overruled == 0
+}
+
+test "a stay of 3 holds the two rounds after a switch" {
+  var switcher = staying(3)
+  expect play(edit switcher, heavy) == "dense"
+  check_rest_of_stay(edit switcher)
+}
+
+test "a stay of 2 holds one" {
+  var switcher = staying(2)
+  expect play_all(edit switcher, [heavy, light, light, light])
+    == "dense, dense held, sparse, sparse"
+  expect totals(switcher.report()) == (320, 180, 180) and switcher.report().held == 1
+}
+
+test "a stay of 1 or 0, or none, changes nothing" {
+  unset = Switcher<Storage>.new(Storage.all, :sparse, conversion_cost, 1000)
+  var switcher = each(staying(1), staying(0), unset)
+  expect play_all(edit switcher, [heavy, light, light, light]) == "dense, sparse, sparse, sparse"
+  expect totals(switcher.report()) == (180, 180, 180) and switcher.report().held == 0
+}
+
+test "a held switch is forgotten" {
+  var switcher = staying(3)
+  expect play_all(edit switcher, [heavy, light, heavy, heavy]) == "dense, dense held, dense, dense"
+
+  report = switcher.report()
+  expect totals(report) == (360, 320, 320) and report.switches == 1 and report.held == 1
+}
+
+test "quiet rounds count towards a stay, and each switch starts one" {
+  var switcher = staying(3)
+  expect play_all(edit switcher, [heavy, heavy, (50, 50), light, heavy])
+    == "dense, dense, dense, sparse, sparse held"
+
+  report = switcher.report()
+  expect totals(report) == (460, 370, 370) and report.switches == 2 and report.held == 1
+}
+
+data NoEstimate {}
+
+test "refused and failed rounds don't count towards a stay" {
+  var switcher = staying(3)
+  expect play(edit switcher, heavy) == "dense"
+  expect play(edit switcher, (none, none)) fails Unservable {}
+  expect switcher.decide(_ => fail NoEstimate {}) fails NoEstimate {}
+  expect switcher.decide_with_forecast(_ => 5, 1, (_, _) => fail NoEstimate {}) fails NoEstimate {}
+  check_rest_of_stay(edit switcher)
+}
+
+test "a forecast in a held round counts as overruled" {
+  var switcher = staying(3)
+  expect play(edit switcher, busy, [busy, busy]) == "dense followed"
+  expect play(edit switcher, busy, [busy]) == "dense followed"
+  expect play(edit switcher, light, [light]) == "dense held overruled"
+  expect play(edit switcher, light, [light]) == "sparse followed"
+
+  report = switcher.report()
+  expect totals(report) == (360, 200, 200)
+  expect report.switches == 2 and report.held == 1 and report.overruled == 1
+}
+
+test "a forecast with no rounds left is still no forecast in a held round" {
+  var switcher = staying(3)
+  expect play(edit switcher, heavy) == "dense"
+  expect play(edit switcher, light, [(none, none)]) == "dense held"
+  expect switcher.report().overruled == 0
+}
+
+type Site = a | b | c
+
+test "a chain starts one stay" {
+  var switcher = Switcher<Site>.new(
+    Site.all,
+    :a,
+    (from, to) => if from is :b or to is :b { 10 } else { none },
+    allowance: 1000,
+    least_stay: 2,
+  )
+
+  decisions =
+    [Site.c, :a, :b].map(free => switcher.decide(site => if site == free { 0 } else { 100 }))
+  expect decisions.map(decision => (decision.mode, decision.is_held))
+    == [(:c, false), (:c, true), (:b, false)]
+  expect decisions[0].conversions
+    == [Conversion { from: :a, to: :b, cost: 10 }, Conversion { from: :b, to: :c, cost: 10 }]
+  expect decisions[1].conversions.is_empty() and decisions[1].work_cost == 100
+
+  report = switcher.report()
+  expect totals(report) == (130, 50, 50) and report.switches == 2 and report.held == 1
+}
+
+test "nobody is held in a mode that can't serve the round, or only past the limit" {
+  round: Round = (10, each(none, some(Cost(1027)), some(Cost(Int.max_value()))))
+  var plain = staying(3)
+  expect play_all(edit plain, [heavy, round, heavy]) == "dense, sparse, sparse held"
+
+  var forecasting = staying(3)
+  expect play(edit forecasting, heavy) == "dense"
+  expect play(edit forecasting, round, [light]) == "sparse followed"
+}
+
+test "a stay is cut short once the allowance can't pay for it" {
+  (allowance, expected) = each(
+    (0, "dense, sparse, sparse"),
+    (123, "dense, sparse, sparse"),
+    (124, "dense, dense held, sparse"),
+    (262, "dense, dense held, sparse"),
+    (263, "dense, dense held, dense held"),
+  )
+  var switcher = staying(3, allowance)
+  expect play_all(edit switcher, [heavy, light, light]) == expected
+}
