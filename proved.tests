@@ -22,3 +22,13 @@ test "each forecast cost is asked once, whether or not its round is left out" (
     }
   }
 }
+
+test "so it is in a held round" {
+  var switcher = Switcher<Int>.new([0, 1], 0, (_, _) => 5, allowance: 1000, least_stay: 2)
+  _ = switcher.decide(mode => if mode == 1 { 0 } else { none })
+
+  now = Map<Int, Cost>.of_pairs([(0, 0), (1, 100)])
+  later = Map<(Int, Int), Cost>.of_pairs([((0, 0), 0), ((1, 0), 0), ((1, 1), 100)])
+  expect questions_in_forecast(edit switcher, now, 2, later, (each(0..2), each(0..2))) == 1
+  expect switcher.report().held == 1
+}

@@ -1,6 +1,6 @@
 // Checks every rule in NOTES.md from outside, against a model that shares no code with the package.
 
-import modeswitch { Cost, Decision, Report, Switcher, Total, Verdict }
+import modeswitch { Cost, Decision, Report, Stay, Switcher, Total, Verdict }
 import random
 
 const impossible: Total = 1 << 100
@@ -19,13 +19,22 @@ type Model {
   baseline_paid: Total = 0,
   allowance: Cost,
   overruled: Int = 0,
+  least_stay: Stay,
+  // The number of rounds that came before the latest switch's.
+  switched_at: Int? = none,
+  held: Int = 0,
 }
 
 fn or_impossible(cost: Cost?) -> Total {
   if cost is some(amount) { amount } else { impossible }
 }
 
-fn Model.new(prices: [List<Cost?>], start: Int, allowance: Cost = 0) -> Model {
+fn Model.new(
+  prices: [List<Cost?>],
+  start: Int,
+  allowance: Cost = 0,
+  least_stay: Stay = 0,
+) -> Model {
   count = prices.size
   var distance = prices.map(row => row.map(or_impossible))
   for mode in 0..count { distance[mode][mode] = 0 }
@@ -38,7 +47,7 @@ fn Model.new(prices: [List<Cost?>], start: Int, allowance: Cost = 0) -> Model {
   }
 
   plans = List.filled_by(count, mode => if mode == start { 0 } else { impossible })
-  Model { prices, distance, plans, mode: start, baseline_mode: start, allowance }
+  Model { prices, distance, plans, mode: start, baseline_mode: start, allowance, least_stay }
 }
 
 fn Model.cheapest_way_into(self, mode: Int) -> Total {
@@ -79,7 +88,7 @@ fn Model.proposal(self, round: [Cost?], forecast: [List<Cost?>]) -> Int {
   }) else panic("some mode can serve the round")
 }
 
-// The baseline has already played the round.
+// The decision if there were no stay. The baseline has already played the round.
 fn Model.expected(self, round: [Cost?], forecast: [List<Cost?>]) -> (Int, Verdict) {
   may_stay = or_impossible(round[@mode]) <= or_impossible(round[@baseline_mode])
   otherwise = if may_stay { @mode } else { @baseline_mode }
@@ -95,16 +104,39 @@ fn Model.expected(self, round: [Cost?], forecast: [List<Cost?>]) -> (Int, Verdic
   if needed <= @limit() { (proposal, :followed) } else { (otherwise, :overruled) }
 }
 
+// A mode that can't serve the round costs `impossible`, which is past any limit.
+fn Model.must_remain(self, round: [Cost?]) -> Bool {
+  switched_at = @switched_at else return false
+  needed = @paid_for_work
+    + @paid_for_switching
+    + or_impossible(round[@mode])
+    + @distance[@mode][@baseline_mode]
+  @rounds - switched_at < @least_stay and needed <= @limit()
+}
+
 // Does as the decision says, and checks each step.
 fn Model.obey(edit self, round: [Cost?], forecast: [List<Cost?>], decision: Decision<Int>) {
   @advance(round)
-  expect (decision.mode, decision.forecast) == @expected(round, forecast)
+  (wanted, verdict) = @expected(round, forecast)
+  expect decision.is_held == (wanted != @mode and @must_remain(round))
+  if decision.is_held {
+    expect decision.mode == @mode and decision.conversions.is_empty()
+    expect decision.forecast == if verdict is :no_forecast { verdict } else { :overruled }
+    @held += 1
+  } else {
+    expect (decision.mode, decision.forecast) == (wanted, verdict)
+  }
+
   expect round[decision.mode] == decision.work_cost
   expect decision.mode == @mode or decision.work_cost < or_impossible(round[@mode])
   expect decision.conversions.sum(step => Total(step.cost)) == @distance[@mode][decision.mode]
   if round.all(cost => cost == round[0]) { expect decision.conversions.is_empty() }
 
-  if decision.mode != @mode { @switches += 1 }
+  if decision.mode != @mode {
+    @switches += 1
+    @switched_at = @rounds
+  }
+
   for step in decision.conversions {
     expect step.from == @mode and @prices[@mode][step.to] == step.cost
     @paid_for_switching += step.cost
@@ -126,6 +158,7 @@ fn Model.report(self) -> Report {
     hindsight: @plans.min() else panic("there's a mode"),
     saved_by_forecasts: @baseline_paid - @paid_for_work - @paid_for_switching,
     overruled: @overruled,
+    held: @held,
   }
 }
 
@@ -213,19 +246,20 @@ fn check_run(
   scale: Scale,
   usual: Workload,
   has_forecasts: Bool = false,
+  least_stay: Stay = 0,
 ) {
   var rng = random.new(seed)
   prices = random_prices(edit rng, count, is_symmetric, scale)
   start = rng.below(count)
   amount = rng.below(4) * rng.below(10)
   allowance = scale.apply(edit rng, amount)
-  var model = Model.new(prices, start, allowance)
+  var model = Model.new(prices, start, allowance, least_stay)
   var asked = Set<(Int, Int)>()
   var switcher = Switcher<Int>.new(List.filled_by(count, mode => mode), start, (from, to) => {
     expect from != to and not asked.has((from, to))
     _ = asked.add((from, to))
     prices[from][to]
-  }, allowance)
+  }, allowance, least_stay)
 
   expect asked.size == count * (count - 1)
 
@@ -260,7 +294,7 @@ fn check_run(
     expect report.baseline() == model.baseline_paid
     expect report.hindsight <= report.baseline() <= factor * (report.hindsight + dearest_switch)
     expect report.hindsight <= report.spent() <= model.limit()
-    if not has_forecasts {
+    if not has_forecasts and least_stay <= 1 {
       expect switcher.mode() == model.baseline_mode and report.spent() == report.baseline()
     }
   }
@@ -299,6 +333,23 @@ test "so does one with wrong forecasts for many modes" {
     each(Workload.hostile, :patchy),
     has_forecasts: true,
   )
+}
+
+type ShortStay = Int where 0 <= it <= 8
+
+test "so does a run with a least stay" (
+  seed: u64,
+  count: ModeCount,
+  is_symmetric: Bool,
+  usual: Workload,
+  has_forecasts: Bool,
+  least_stay: ShortStay,
+) {
+  check_run(seed, count, is_symmetric, each(Scale.all), usual, has_forecasts, least_stay)
+}
+
+test "so does one whose stays never end" {
+  check_run(1, 8, false, each(Scale.all), each(Workload.all), each(false, true), Int.max_value())
 }
 
 // With only four names, a drawn list often repeats one, or leaves out the start.
