@@ -32,12 +32,13 @@ pub type Switcher<Mode: Owned + Copy + Equal> {
 }
   // The follower knows each mode by its place in the list, so each has to match that place alone.
   claim @modes.size == @follower.baseline.hindsight.routes.mode_count() and are_distinct(@modes)
-  // The modes, the prices, the planner's start and the allowance stay as the caller gave them.
+  // The modes, prices, planner's start, allowance and least stay remain as the caller gave them.
   claim every method {
     identical(@modes, old @modes)
       and identical(@follower.baseline.hindsight.routes, old @follower.baseline.hindsight.routes)
       and @follower.baseline.hindsight.start == old @follower.baseline.hindsight.start
       and @follower.allowance == old @follower.allowance
+      and @follower.least_stay == old @follower.least_stay
   }
 
 // What to do in a round: run the conversions in order, and then do the work in `mode`. There are no
@@ -123,8 +124,13 @@ pub fn Switcher.new<Mode: Owned + Copy + Equal, E>(
   }
 
   claim if succeeds {
-    result.follower.allowance == allowance and result.follower.own is none
+    result.follower.allowance == allowance
+      and result.follower.least_stay == least_stay
+      and (result.follower.own is none) == (least_stay <= 1)
   }
+
+  // The starting mode has no stay.
+  claim if succeeds { result.follower.account().stay_left == 0 }
 
   claim if succeeds {
     result.report()
@@ -172,7 +178,7 @@ pub fn Switcher.decide<Mode: Owned + Copy + Equal, E>(
       and work_cost(result.mode) == result.work_cost
   }
 
-  // Unless there has been a forecast, it's the one that the work function algorithm picks.
+  // With no stays and no forecast so far, it's the one that the work function algorithm picks.
   claim if succeeds and before.follower.own is none {
     is_best_of_first(
       before.follower.baseline.hindsight,
@@ -207,6 +213,9 @@ pub fn Switcher.decide<Mode: Owned + Copy + Equal, E>(
   }
 
   claim if succeeds and costs.all(cost => cost == costs[0]) { result.conversions.is_empty() }
+
+  // A held round has no conversions, so it's charged just its work in the mode that it was in.
+  claim if succeeds and result.is_held { result.conversions.is_empty() }
 
   // The planner is given the caller's own costs, and the report grows by what the decision says.
   claim if succeeds {
@@ -339,13 +348,14 @@ pub fn Switcher.report(self) -> Report {
   claim result.rounds == @follower.baseline.hindsight.seen.size
   claim result.hindsight <= result.spent_on_work + result.spent_on_switching
 
-  // However wrong the forecasts were, the spending is within the limit.
+  // However wrong the forecasts were, and however long the stays, the spending is within the limit.
   claim result.spent_on_work + result.spent_on_switching + result.saved_by_forecasts == baseline
   claim result.spent_on_work + result.spent_on_switching
     <= baseline + baseline / 10 + @follower.allowance
 
-  // Until there's a forecast, the baseline's spending is the caller's own.
+  // With no stays and no forecast so far, the baseline's spending is the caller's own.
   claim if @follower.own is none { result.saved_by_forecasts == 0 and result.overruled == 0 }
+  claim if @follower.least_stay <= 1 { result.held == 0 }
 
   // It stays within a fixed multiple of the planner's, plus a constant, at any prices.
   claim every dearest: Total {
@@ -445,7 +455,8 @@ spec fn Switcher.is_switch(self, links: [Link], from: Mode, to: Mode) -> Bool {
 }
 
 // Whether a decision keeps the rules that no forecast may break. Its mode can serve the round, it
-// gets there by the cheapest chain, and it leaves a mode that can serve only for cheaper work.
+// gets there by the cheapest chain, and it leaves a mode that can serve only for cheaper work. If
+// it's held, it doesn't move at all.
 spec fn Switcher.is_harmless(
   self,
   before: Switcher<Mode>,
@@ -458,6 +469,7 @@ spec fn Switcher.is_harmless(
     and @mode() == decision.mode
     and costs[to] == decision.work_cost
     and decision.conversions.is_empty() == (to == from)
+    and (if decision.is_held { to == from })
     and (if to != from and costs[from] is some(staying) { decision.work_cost < staying })
     and @is_switch(@links_of(decision.conversions), before.mode(), decision.mode)
     and every other: Chain {
@@ -468,7 +480,7 @@ spec fn Switcher.is_harmless(
 }
 
 // Whether the baseline and the planner were given just the real round, and the mode and the verdict
-// are the ones that the forecast and the limit call for.
+// are the ones that the forecast, the stay and the limit call for.
 spec fn Switcher.is_decided(
   self,
   before: Switcher<Mode>,
@@ -477,7 +489,7 @@ spec fn Switcher.is_decided(
   decision: Decision<Mode>,
 ) -> Bool {
   is_round_played(before.follower.baseline, costs, @follower.baseline)
-    and is_ruled(before.follower, costs, forecast, decision.forecast, @follower)
+    and is_ruled(before.follower, costs, forecast, decision.forecast, decision.is_held, @follower)
     and (@follower.own is none) == (before.follower.own is none and forecast.is_empty())
 }
 
@@ -487,6 +499,7 @@ spec fn is_charged<Mode: Owned>(before: Report, decision: Decision<Mode>, after:
   after.rounds == before.rounds + 1
     and after.switches == before.switches + (if decision.conversions.is_empty() { 0 } else { 1 })
     and after.overruled == before.overruled + (if decision.forecast is :overruled { 1 } else { 0 })
+    and after.held == before.held + (if decision.is_held { 1 } else { 0 })
     and after.spent_on_work == before.spent_on_work + decision.work_cost
     and after.spent_on_switching == before.spent_on_switching + price
 }

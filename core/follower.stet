@@ -26,7 +26,11 @@ pub type Follower {
       and own.spent_on_switching >= 0
       and 0 <= own.switches <= @baseline.rounds
       and 0 <= own.overruled <= @baseline.rounds
+      and 0 <= own.held <= @baseline.rounds
   }
+  // A least stay of 0 or 1 never holds a round, and a longer one needs the program's own account.
+  claim if @least_stay <= 1 and @own is some(own) { own.stay_left == 0 and own.held == 0 }
+  claim if @least_stay > 1 { @own is not none }
   claim if @own is some(own) { own.total() + own.saved == total_of(@baseline) }
   // The planner could have done what the program did, so it never looks worse.
   claim if @own is some(own) { @baseline.hindsight.ending_in[own.mode] <= own.total() }
@@ -192,16 +196,18 @@ spec fn is_played(
   ruling: Ruling,
   after: Follower,
 ) -> Bool {
-  Ruling { move, verdict, .. } = ruling
+  Ruling { move, verdict, is_held } = ruling
   (earlier, later) = (before.account(), after.account())
   is_round_played(before.baseline, round, after.baseline)
-    and is_ruled(before, round, forecast, verdict, after)
+    and is_ruled(before, round, forecast, verdict, is_held, after)
     and is_sound(after.baseline.hindsight.routes, earlier.mode, round, move)
     and after.allowance == before.allowance
+    and after.least_stay == before.least_stay
     and (after.own is none) == (before.own is none and forecast.is_empty())
     and later.mode == move.mode
     and later.switches == earlier.switches + (if move.chain.is_empty() { 0 } else { 1 })
     and later.overruled == earlier.overruled + (if verdict is :overruled { 1 } else { 0 })
+    and later.held == earlier.held + (if is_held { 1 } else { 0 })
     and later.spent_on_work == earlier.spent_on_work + move.work_cost
     and later.spent_on_switching == earlier.spent_on_switching + price_of(move.chain)
 }
@@ -220,21 +226,23 @@ spec fn is_sound(routes: Routes, from: Size, round: [Cost?], move: Move) -> Bool
     and if move.mode != from and round[from] is some(staying) { move.work_cost < staying }
 }
 
-// Whether a round's verdict and its mode are the ones that the rules call for.
+// Whether a round's verdict, its mode and its stay are the ones that the rules call for.
 pub spec fn is_ruled(
   before: Follower,
   round: [Cost?],
   forecast: [List<Cost?>],
   verdict: Verdict,
+  is_held: Bool,
   after: Follower,
 ) -> Bool {
-  (from, to) = (before.account().mode, after.account().mode)
+  from = before.account().mode
   baseline = after.baseline
   routes = baseline.hindsight.routes
   if not (round.size == routes.mode_count() and from < round.size) { return false }
   baseline_work = round[baseline.mode] else return false
   may_stay = round[from] is some(staying) and staying <= baseline_work
-  has_fallen_back = to == if may_stay { from } else { baseline.mode }
+  otherwise = if may_stay { from } else { baseline.mode }
+  has_fallen_back = is_stay_applied(before, round, otherwise, is_held, after)
   if forecast.is_empty() { return verdict is :no_forecast and has_fallen_back }
 
   any proposal in 0..round.size {
@@ -242,9 +250,30 @@ pub spec fn is_ruled(
       and price_now(routes, from, round, proposal) is some(price)
       and if before.account().total() + price + routes.cost(proposal, baseline.mode)
           <= limit_for(baseline, before.allowance) {
-            verdict is :followed and to == proposal
+            verdict == (if is_held { :overruled } else { :followed })
+              and is_stay_applied(before, round, proposal, is_held, after)
           } else {
             verdict is :overruled and has_fallen_back
           }
   }
+}
+
+// Whether a round that would otherwise go to `wanted` is held just when it should be, and then
+// either starts a stay or counts towards the current one.
+spec fn is_stay_applied(
+  before: Follower,
+  round: [Cost?],
+  wanted: Int,
+  is_held: Bool,
+  after: Follower,
+) -> Bool {
+  (earlier, later) = (before.account(), after.account())
+  routes = after.baseline.hindsight.routes
+  can_remain = price_now(routes, earlier.mode, round, earlier.mode) is some(price)
+    and earlier.total() + price + routes.cost(earlier.mode, after.baseline.mode)
+      <= limit_for(after.baseline, before.allowance)
+  stay = if later.mode == earlier.mode { earlier.stay_left } else { before.least_stay }
+  is_held == (wanted != earlier.mode and earlier.stay_left > 0 and can_remain)
+    and later.mode == (if is_held { earlier.mode } else { wanted })
+    and later.stay_left == max(stay - 1, 0)
 }
