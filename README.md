@@ -2,7 +2,8 @@
 Decides when changing representation, placement or strategy is worth the price of switching. You give
 the costs of converting between your modes and, each round, what the work would cost in each. It
 says which mode to use, by the work function algorithm, and compares its spending with that of a
-planner who knew every round in advance. If you know what's coming, you can give it a forecast.
+planner who knew every round in advance. If you know what's coming, you can give it a forecast. If
+you need time to settle in after a switch, you can give it a least stay.
 
 Add it to a Stet program with `stet add PATH/TO/THIS/FOLDER local/modeswitch`.
 
@@ -38,11 +39,11 @@ It stays sparse for four rounds, converts for the fifth, and ends with
 
 | Call | What it does |
 |-|-|
-| `Switcher.new(modes, start, conversion_cost, allowance = 0)` | `conversion_cost(from, to)` is the price of a direct conversion, or none if there isn't one. Fails with a `SetupError` if a mode is repeated or doesn't equal itself, `start` isn't listed, or some mode can't be reached from another. |
-| `decide(work_cost)` | Returns the `conversions` to run, in order, and then the `mode` to work in and its `work_cost`. The switcher takes it that you do so. Fails with `Unservable` if no mode can serve the round. |
+| `Switcher.new(modes, start, conversion_cost, allowance = 0, least_stay = 0)` | `conversion_cost(from, to)` is the price of a direct conversion, or none if there isn't one. The last two are described below. Fails with a `SetupError` if a mode is repeated or doesn't equal itself, `start` isn't listed, or some mode can't be reached from another. |
+| `decide(work_cost)` | Returns the `conversions` to run, in order, and then the `mode` to work in and its `work_cost`. The switcher takes it that you do so. `is_held` says whether a stay prevented a switch. Fails with `Unservable` if no mode can serve the round. |
 | `decide_with_forecast(work_cost, length, forecast_cost)` | The same, with a forecast of the next `length` rounds (below). Any decision's `forecast` is `:followed`, `:overruled` or `:no_forecast`. |
 | `mode()` | Returns the current mode. |
-| `report()` | Returns `rounds`, `switches`, `spent_on_work`, `spent_on_switching` and `hindsight`, with `spent()`, `regret()` and `ratio()`, which is none while `hindsight` is 0. For forecasts it has `baseline()`, `saved_by_forecasts`, which may be negative, and the number of rounds `overruled`. |
+| `report()` | Returns `rounds`, `switches`, `spent_on_work`, `spent_on_switching` and `hindsight`, with `spent()`, `regret()` and `ratio()`, which is none while `hindsight` is 0. For forecasts it has `baseline()`, `saved_by_forecasts`, which may be negative, and the number of rounds `overruled`. For stays it has the number of rounds `held`. |
 
 A mode is any value that has `==`, such as a variant, a number or a Text. One that holds a NaN
 doesn't equal itself, so it's refused.
@@ -90,9 +91,9 @@ fn main() {
 ```
 
 It ends with `spent 11280, baseline 19680, best 11100`. The *baseline* is what you'd have done with no
-forecasts. However wrong they are, you never spend more than the *limit*: the baseline's spending,
-plus a tenth of it rounded down, plus your allowance. If this forecast always names the wrong region,
-the spending is 21,840.
+forecasts and no least stay. However wrong the forecasts are, you never spend more than the *limit*:
+the baseline's spending, plus a tenth of it rounded down, plus your allowance. If this forecast always
+names the wrong region, the spending is 21,840.
 
 A forecast proposes this round's mode in the cheapest plan for the rounds that it covers, and counts
 for that decision alone. It's overruled if following it, and then switching to the baseline's mode,
@@ -109,9 +110,49 @@ Each forecast round adds n² steps to the decision, and holds n costs in memory 
 a forecast of 24 rounds, bench/forecast.stet measured 3 µs for 3 modes, 19 µs for 10, 2 ms for 100
 and 0.8 s for 1,000.
 
+## A least stay
+If caches have to warm up after a move, give a *least stay*, which is a number of rounds from 0 up.
+Every switch starts a stay of that length, and the switch's own round is the first. So 0 and 1 change
+nothing. The starting mode has no stay, and refused and failed rounds don't count towards one.
+
+```stet
+import local/modeswitch { Switcher }
+
+fn main() {
+  var switcher = Switcher<Int>.new([0, 1], 0, (_, _) => 20, allowance: 1000, least_stay: 3)
+  for cheap in [1, 0, 0, 0] {
+    decision = switcher.decide(region => if region == cheap { 10 } else { 100 })
+    Console.print("region {decision.mode}, held: {decision.is_held}")
+  }
+
+  report = switcher.report()
+  Console.print("spent {report.spent()}, baseline {report.baseline()}, {report.held} held")
+}
+```
+
+It moves to region 1, is held there twice, moves back, and ends with `spent 260, baseline 80, 2 held`.
+
+Each round is decided as usual, from the mode that you're really in. If that would be a switch during
+a stay, the round is *held*: you remain where you are, and pay just for the work there. The switch
+isn't remembered, and the next round is decided afresh. A forecast is asked as usual, and in a held
+round it counts as overruled.
+
+**A stay is cut short in two cases.** The switch then goes ahead, and starts a new stay.
+- Your mode can't serve the round.
+- Working there, and then switching to the baseline's mode, would pass the limit.
+
+**So give an allowance too, even with no forecasts.** Stays and forecasts share the one limit. With
+the default allowance of 0, the example holds no round. One stay needs at most its length times the
+most that a wrong mode adds to a round, plus your dearest switch. If stays matter more than spending,
+give `Int.max_value()`, but wrong forecasts may then spend that too.
+
+The baseline, the planner and a forecast's plans take no account of stays. So your decisions may differ
+from the baseline's even without forecasts, and `saved_by_forecasts`, which is the baseline's spending
+less yours, includes what stays saved or cost.
+
 ## What's proved
-These are proved of the calls that you make, for any number of modes, and any costs, rounds and
-forecasts.
+These are proved of the calls that you make, for any number of modes, and any costs, rounds,
+forecasts and least stay.
 
 - A setup is accepted unless a mode is repeated or doesn't equal itself, `start` isn't listed, some
   mode can't be reached from another, or your cost function fails. The reason that a `SetupError`
@@ -121,11 +162,15 @@ forecasts.
 - A mode that can't serve the round is never chosen. A round is refused only if no mode can serve
   it or your cost function fails, and then nothing changes.
 - The baseline's mode is the one that the work function algorithm picks from the real rounds alone,
-  even in a tie, and it's charged for just those moves. Until you give a forecast, its decisions and
-  its spending are yours, whatever the allowance.
+  even in a tie, and it's charged for just those moves. With no least stay above 1, its decisions
+  and its spending are yours until you give a forecast, whatever the allowance.
 - Your spending is within the limit after every round.
 - A forecast's proposal starts the cheapest plan, even in a tie. It's followed just when the limit
-  allows, the decision says so, and otherwise you fall back as above. NOTES.md has the exact rules.
+  allows and the round isn't held, and the decision says so. Otherwise you're held, or fall back as
+  above. NOTES.md has the exact rules.
+- A round is held just when it would be a switch during a stay, and neither case above cuts the stay
+  short. It has no conversions, and you're charged just its work in the mode that you're in. With no
+  least stay above 1, no round is held.
 - Every switch is a chain of your conversions, at your prices, and no chain is cheaper.
 - A round that costs the same everywhere causes no switch. In fact, a mode that can serve the round
   is only left for one where the round's work is cheaper.
@@ -165,4 +210,4 @@ forecasts.
 - `spent()`, `baseline()`, `regret()`, `ratio()` and the wording of the failures.
 
 tests/model.tests also checks the rules through the public calls, against an independent model, with
-up to 65 modes, or 17 with forecasts, and costs near the largest Int.
+up to 65 modes, or 17 with forecasts, or 8 with stays, and costs near the largest Int.
