@@ -95,15 +95,17 @@ forecasts and no least stay. However wrong the forecasts are, you never spend mo
 the baseline's spending, plus a tenth of it rounded down, plus your allowance. If this forecast always
 names the wrong region, the spending is 21,840.
 
-A forecast proposes this round's mode in the cheapest plan for the rounds that it covers, and counts
-for that decision alone. It's overruled if following it, and then switching to the baseline's mode,
-would pass the limit. Then, as with no forecast, you go to the baseline's mode, unless the work costs
-no more where you are. A forecast round that no mode can serve is left out.
+A forecast counts for one decision alone. It proposes this round's mode in the cheapest plan that
+serves this round and the forecast ones, and then switches to where the baseline would end if they
+came true. It's overruled if following it, and then switching to the baseline's mode, would pass the
+limit. Then, as with no forecast, you go to the baseline's mode, unless the work costs no more where
+you are. A forecast round that no mode can serve is left out.
 
 **Choosing the allowance.** It's what you're prepared to lose beyond that tenth, once for the
-switcher's whole life. Start with the price of your dearest switch there and back, which is enough
-for any first move that a forecast proposes. Each further such amount covers about one more switch
-made in vain. At 0, even a true forecast may be overruled until the tenth has grown large enough.
+switcher's whole life. Start with the price of the dearest round trip between two of your modes,
+which is enough the first time that a forecast departs from the baseline. Each further such amount
+covers about one more switch made in vain. At 0, even a true forecast may be overruled until the
+tenth has grown large enough.
 What forecasts have saved can be lost again by later ones, since the limit is on the total.
 
 Each forecast round adds n² steps to the decision, and holds n costs in memory until it's made. With
@@ -143,8 +145,9 @@ round it counts as overruled.
 
 **So give an allowance too, even with no forecasts.** Stays and forecasts share the one limit. With
 the default allowance of 0, the example holds no round. One stay needs at most its length times the
-most that a wrong mode adds to a round, plus your dearest switch. If stays matter more than spending,
-give `Int.max_value()`, but wrong forecasts may then spend that too.
+most that a wrong mode adds to a round, plus your dearest switch. But the allowance isn't renewed, so
+in a long run stays can use it up, and later ones are then cut short with no warning. If stays matter
+more than spending, give `Int.max_value()`, but wrong forecasts may then spend that too.
 
 The baseline, the planner and a forecast's plans take no account of stays. So your decisions may differ
 from the baseline's even without forecasts, and `saved_by_forecasts`, which is the baseline's spending
@@ -152,7 +155,7 @@ less yours, includes what stays saved or cost.
 
 ## What's proved
 These are proved of the calls that you make, for any number of modes, and any costs, rounds,
-forecasts and least stay.
+forecasts, allowance and least stay, except where a rule or the next section says otherwise.
 
 - A setup is accepted unless a mode is repeated or doesn't equal itself, `start` isn't listed, some
   mode can't be reached from another, or your cost function fails. The reason that a `SetupError`
@@ -165,12 +168,13 @@ forecasts and least stay.
   even in a tie, and it's charged for just those moves. With no least stay above 1, its decisions
   and its spending are yours until you give a forecast, whatever the allowance.
 - Your spending is within the limit after every round.
-- A forecast's proposal starts the cheapest plan, even in a tie. It's followed just when the limit
-  allows and the round isn't held, and the decision says so. Otherwise you're held, or fall back as
-  above. NOTES.md has the exact rules.
-- A round is held just when it would be a switch during a stay, and neither case above cuts the stay
-  short. It has no conversions, and you're charged just its work in the mode that you're in. With no
-  least stay above 1, no round is held.
+- A forecast proposes the first mode of the cheapest plan that ends where the baseline would. It's
+  followed or overruled just as "Forecasts" says, unless the round is held, and the decision says
+  which. NOTES.md has the rules for ties, which are proved too.
+- A switch during a stay is held, unless your mode can't serve the round, or working there and then
+  switching to the baseline's mode would pass the limit. No other round is held, so none is if the
+  least stay is 0 or 1.
+- A held round has no conversions, and you're charged just its work in the mode that you're in.
 - Every switch is a chain of your conversions, at your prices, and no chain is cheaper.
 - A round that costs the same everywhere causes no switch. In fact, a mode that can serve the round
   is only left for one where the round's work is cheaper.
@@ -188,16 +192,16 @@ forecasts and least stay.
   asked again after it has failed. A forecast is asked only if the real round's costs were all
   given, and some mode can serve it.
 - `new`, `decide` and `decide_with_forecast` always end, even if free conversions form a circle.
-- `new`, `decide`, `mode` and `report` don't panic. For `decide`, that's until 2^63 − 1 rounds, or
-  2^126 units of your spending or the baseline's, past which an overflow is checked at run time.
+- `new`, `decide`, `mode` and `report` don't panic. For `new`, that's proved only if you give no
+  allowance or least stay. For `decide`, it's until 2^63 − 1 rounds, or 2^126 units of your spending
+  or the baseline's, past which an overflow is checked at run time.
 
 ### Where the proofs stop
-- They take your cost function to be a table of answers, any of which may be none or a failure.
-  proved.stet passes such tables. So they don't cover a function that panics, never ends or has
-  effects, as one that reads a clock does.
-- They're for modes that are Ints, F64s, or a variant whose cases hold nothing, an Int or a Text.
-  How often a cost function is asked, and that `mode` and `report` don't panic, are proved just for
-  Ints. The code is the same for other types, and only copies and compares them.
+- They take your cost function to be a table of answers, any of which may be none or a failure. So
+  they don't cover a function that panics, never ends or has effects, as one that reads a clock does.
+- They don't cover a negative cost, allowance, least stay or forecast length, each of which panics.
+- All of them are for modes that are Ints, and most are also for F64s and variants. The code is the
+  same for other types, and only copies and compares them.
 - The bound on spending says little if one switch is far dearer than the rest, even one that's never
   used.
 - They assume that memory doesn't run out.
@@ -206,6 +210,7 @@ forecasts and least stay.
 - Modes that are bare Texts.
 - That `new` asks about each direction just once, and that a cost function's failure reaches you as
   it was.
+- That `new` doesn't panic when it's given an allowance or a least stay.
 - That `decide_with_forecast` doesn't panic, and that it asks for each cost just once, in order.
 - `spent()`, `baseline()`, `regret()`, `ratio()` and the wording of the failures.
 
