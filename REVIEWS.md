@@ -45,3 +45,59 @@ modes: sparse to dense costs 60 and back 40, H is (200, 50), and L is (10, 150).
   forecasts' ticket asks, though those two rounds cost 200 there and 160 by going dense.
 - That `new` doesn't panic is proved only for the default allowance and least stay. In a scratch
   copy, a panic for an allowance or a least stay of 777 passed `stet prove`. No real panic was seen.
+
+## 2027-01-08, of 4fdcf36
+**No bug was found.** This looked where the review above didn't, again from importing programs.
+
+- 4,000 drawn runs of 20 rounds gave the same output natively, in JavaScript and in Wasm, with costs
+  near 2^53 and the largest Int. `regret()` and `ratio()` were right after every round.
+- With the largest allowance, no decision changed when every cost was scaled, a constant was added to
+  all the work, or a mode was added that never serves. With no stay, a true forecast of a fixed length
+  in every round never ended above the baseline.
+- The README's new starting allowance was enough in all of 3,303 first departures from the baseline,
+  and its allowance for one stay was enough in all of 3,780 first stays.
+- Cost functions may wait, and one that fails on a deadline in mid-round or mid-forecast changes
+  nothing. 1,000 tasks shared a switcher, and each was counted. A negative cost, allowance, stay or
+  length always panics, even if it comes from a Map or a named function.
+- Modes that are Decimals, Boxes or Texts of 1 MB work, as do those with their own `==`. Two Maps that
+  differ only in order are refused as a repeat, and so are 0 and -0.
+- Memory stayed level over 20 million calls, a third of them refused or failed. Making a switcher of
+  2,000 modes in a line took 48 s, as the README's n³ predicts.
+
+### For the owner to decide
+These break no rule, but could hurt a user. The worst is first. The modes and rounds are as above.
+
+1. **A dear way back keeps me in a bad mode, even with a perfect forecast.** A conversion with no way
+   back is refused, so a user may well give the way back a huge price instead. With sparse to dense at
+   60 and back at 1,000,000,000, 10,000 rounds of H never switch: spent 2,000,000, hindsight 500,060.
+   True forecasts of 24 rounds and the largest allowance change nothing, and the first round stays
+   sparse, "followed", even with a forecast of all 9,999 others. The README only says that the bound
+   "says little" here. Should it warn that a dear way back blocks a cheap way there?
+2. **A forced move can take a far dearer switch than it needs.** Say a to b costs 1 and back
+   1,000,000, and a to c costs 900,000 and back 0. From a, the round (none, 10, 10) goes to c: spent
+   900,010, hindsight 11. That's the baseline's rule, which guards against having to return. Is it
+   wanted when the current mode has gone for good, which a user has no way to say?
+3. **A switcher can't be saved, so a restart loses its evidence and its stay.** It's neither Json nor
+   Bytes, and the README doesn't mention restarts. 1,000 rounds of (90, 50) spend 50,140 on one
+   switcher. A job that makes a new one from its last mode for each round never switches, and spends
+   90,000, while every report shows a regret of 0. The only remedy is to keep every round and replay
+   them. Should a switcher be savable?
+4. **A true forecast that's given once can cost more than none, even with ample allowance.** With an
+   allowance of 1,000, give (90, 50), (49, 50), (200, 50), the first with a forecast of the other two.
+   It goes dense, pays 40 to go back and save 1, and goes dense again: spent 309, baseline 249. Giving
+   the rest of the forecast in each round spends 210. With a true forecast in every fourth round, 455
+   of 4,000 drawn runs ended above the baseline, by up to 21%. The README says that a forecast counts
+   for one decision. Should it also say to repeat it in every round?
+5. **There's no call to say that a conversion failed.** If H's conversion to dense fails, a next round
+   that only dense can serve says dense with no conversions, though the data is still sparse. The
+   README says that it takes the conversions as done. Restoring a copy from before the round, and
+   deciding it again with none for dense, does recover, but hindsight then leaves dense out of that
+   round. Should the README show that, or should there be a call?
+
+### Smaller things
+- A program that says `must not panic` can't call `new` or `decide`: `stet prove` says that a release
+  would reject both, though the README lists them as proved not to panic, within limits.
+  `must only panic explicitly` passes.
+- Of two cheapest chains, it may take the one with more conversions: 10 + 0 + 0 + 0 over 5 + 5.
+- The README says that a mode is any value that has `==`, but `Switcher<Str>` doesn't compile. Nor
+  does printing a `SetupError` whose mode is an optional, or encoding a report as JSON.
