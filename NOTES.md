@@ -1,13 +1,7 @@
 # Notes
 
 ## Open questions
-- **Should a stay hold me in a mode that can't serve the round?** The least stay's ticket holds every
-  switch during a stay, but doesn't lift rule 2. We keep the rule, so that switch goes ahead.
-- **Should a stay hold me past the limit?** The ticket doesn't lift rule 9 either, and one held round
-  can cost any amount. We keep the rule, even with no forecasts, so a switch goes ahead if holding it
-  could pass the limit. With a small allowance, such as the default of 0, that can cut stays short.
-- **Should `saved_by_forecasts` have another name?** It's still the baseline's spending less mine, so
-  it now includes what stays saved or cost. We keep the name, since programs use it.
+None.
 
 ## Rules that must always hold
 1. The hindsight figure is the exact minimum for the rounds seen: some plan costs that much, and no
@@ -31,6 +25,9 @@
 11. Whatever the forecast, I leave a mode that can serve the round only for cheaper work in it.
 12. With a least stay of 0 or 1, or none, no round is held, and no decision or figure is affected.
 13. A held round has no conversions, and I'm charged just its work in the mode that I'm in.
+14. A decision says that it cut a stay short exactly when it switches during one. Its reason is true,
+    and the report counts just those decisions, each under its reason.
+15. Making a switcher never panics for an allowance and a least stay from 0 up.
 
 ## Other rules
 - Every mode has to be reachable from every other, so a conversion with no way back is refused.
@@ -58,3 +55,5 @@
   switch during a stay, the round is held, provided that my mode can serve it, and that my spending so
   far, its work there and the cheapest chain on to the baseline's mode are within the limit.
 - A held switch isn't remembered. A forecast in a held round counts as overruled.
+- Any switch during a stay cuts it short. The reason is that my mode can't serve the round, however
+  little of the limit is left. Only if it can serve is the reason the limit.
