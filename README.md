@@ -40,10 +40,10 @@ It stays sparse for four rounds, converts for the fifth, and ends with
 | Call | What it does |
 |-|-|
 | `Switcher.new(modes, start, conversion_cost, allowance = 0, least_stay = 0)` | `conversion_cost(from, to)` is the price of a direct conversion, or none if there isn't one. The last two are described below. Fails with a `SetupError` if a mode is repeated or doesn't equal itself, `start` isn't listed, or some mode can't be reached from another. |
-| `decide(work_cost)` | Returns the `conversions` to run, in order, and then the `mode` to work in and its `work_cost`. The switcher takes it that you do so. `is_held` says whether a stay prevented a switch. Fails with `Unservable` if no mode can serve the round. |
+| `decide(work_cost)` | Returns the `conversions` to run, in order, and then the `mode` to work in and its `work_cost`. The switcher takes it that you do so. `is_held` says whether a stay prevented a switch, and `cut_short` whether a switch ended one early, and why. Fails with `Unservable` if no mode can serve the round. |
 | `decide_with_forecast(work_cost, length, forecast_cost)` | The same, with a forecast of the next `length` rounds (below). Any decision's `forecast` is `:followed`, `:overruled` or `:no_forecast`. |
 | `mode()` | Returns the current mode. |
-| `report()` | Returns `rounds`, `switches`, `spent_on_work`, `spent_on_switching` and `hindsight`, with `spent()`, `regret()` and `ratio()`, which is none while `hindsight` is 0. For forecasts it has `baseline()`, `saved_by_forecasts`, which may be negative, and the number of rounds `overruled`. For stays it has the number of rounds `held`. |
+| `report()` | Returns `rounds`, `switches`, `spent_on_work`, `spent_on_switching` and `hindsight`, with `spent()`, `regret()` and `ratio()`, which is none while `hindsight` is 0. For forecasts it has `baseline()`, `saved_by_forecasts`, which may be negative, and the number of rounds `overruled`. For stays it has the number of rounds `held`, `cut_short_cannot_serve` and `cut_short_by_limit`. |
 
 A mode is any value that has `==`, such as a variant, a number or a Text. One that holds a NaN
 doesn't equal itself, so it's refused.
@@ -140,14 +140,19 @@ isn't remembered, and the next round is decided afresh. A forecast is asked as u
 round it counts as overruled.
 
 **A stay is cut short in two cases.** The switch then goes ahead, and starts a new stay.
-- Your mode can't serve the round.
-- Working there, and then switching to the baseline's mode, would pass the limit.
+The decision's `cut_short` says why, and in every other round it's `:no`.
+
+| `cut_short` | Why | The report counts it in |
+|-|-|-|
+| `:cannot_serve` | Your mode can't serve the round. No allowance helps with that. | `cut_short_cannot_serve` |
+| `:limit` | It can, but working there, and then switching to the baseline's mode, would pass the limit. | `cut_short_by_limit` |
 
 **So give an allowance too, even with no forecasts.** Stays and forecasts share the one limit. With
 the default allowance of 0, the example holds no round. One stay needs at most its length times the
 most that a wrong mode adds to a round, plus your dearest switch. But the allowance isn't renewed, so
-in a long run stays can use it up, and later ones are then cut short with no warning. If stays matter
-more than spending, give `Int.max_value()`, but wrong forecasts may then spend that too.
+in a long run stays can use it up, and later ones are then cut short, as `cut_short_by_limit` shows.
+If stays matter more than spending, give `Int.max_value()`, but wrong forecasts may then spend that
+too.
 
 The baseline, the planner and a forecast's plans take no account of stays. So your decisions may differ
 from the baseline's even without forecasts, and `saved_by_forecasts`, which is the baseline's spending

@@ -50,10 +50,15 @@ pub data Decision<Mode: Owned> {
   forecast: Verdict = :no_forecast,
   // Whether a stay kept this round from being a switch.
   is_held: Bool = false,
+  cut_short: CutShort = :no,
 }
 
 // What became of a round's forecast: `:followed`, `:overruled` or `:no_forecast`.
 pub type Verdict = follower.Verdict
+
+// Whether a round switched during a stay, and why. It's `:no`, `:cannot_serve` if the mode that was
+// left can't serve the round, or `:limit` if it can, but holding would have passed the limit.
+pub type CutShort = follower.CutShort
 
 pub data Conversion<Mode: Owned> { from: Mode, to: Mode, cost: Cost }
 
@@ -88,7 +93,8 @@ Unservable is Shown {
 // beyond a tenth of what it would have spent without them.
 //
 // Each switch starts a stay of `least_stay` rounds, counting its own. Another switch in that time
-// is held, unless the mode can't serve the round, or holding could cost more than is allowed.
+// is held, unless the mode can't serve the round, or holding could cost more than is allowed. Then
+// it cuts the stay short, and its decision says so.
 pub fn Switcher.new<Mode: Owned + Copy + Equal, E>(
   modes: [Mode],
   start: Mode,
@@ -290,7 +296,8 @@ inline fn Switcher.play(edit self, round: [Cost?], forecast: [List<Cost?>]) -> D
   claim if succeeds { @is_decided(before, round, forecast, result) }
   claim if succeeds { is_charged(before.report(), result, @report()) }
 
-  Ruling { move, verdict, is_held } = @follower.play(round, forecast) else fail Unservable {}
+  Ruling { move, verdict, is_held, cut_short } = @follower.play(round, forecast)
+    else fail Unservable {}
   conversions = move.chain.map(link => {
     Conversion { from: @modes[link.from], to: @modes[link.to], cost: link.cost }
   })
@@ -320,6 +327,7 @@ inline fn Switcher.play(edit self, round: [Cost?], forecast: [List<Cost?>]) -> D
     work_cost: move.work_cost,
     forecast: verdict,
     is_held,
+    cut_short,
   }
 }
 
@@ -337,6 +345,10 @@ pub data Report {
   overruled: Int = 0,
   // The number of rounds that were held.
   held: Int = 0,
+  // The number of stays that were cut short because their mode couldn't serve a round.
+  cut_short_cannot_serve: Int = 0,
+  // The number that were cut short by the limit. More allowance helps only with these.
+  cut_short_by_limit: Int = 0,
 }
 
 pub fn Switcher.report(self) -> Report {
@@ -387,6 +399,8 @@ pub fn Switcher.report(self) -> Report {
     saved_by_forecasts: account.saved,
     overruled: account.overruled,
     held: account.held,
+    cut_short_cannot_serve: account.cut_short_cannot_serve,
+    cut_short_by_limit: account.cut_short_by_limit,
   }
 }
 

@@ -8,6 +8,9 @@ import ./routes { Routes, is_chain, no_detour_is_cheaper, price_of }
 
 pub type Verdict = followed | overruled | no_forecast
 
+// Whether a round cut a stay short, and if so why.
+pub type CutShort = no | cannot_serve | limit
+
 // A number of rounds.
 pub type Stay = Int where it >= 0
 
@@ -50,12 +53,19 @@ pub data Account {
   saved: Total = 0,
   overruled: Int = 0,
   held: Int = 0,
+  cut_short_cannot_serve: Int = 0,
+  cut_short_by_limit: Int = 0,
   // How many of the coming rounds are in the last switch's stay.
   stay_left: Stay = 0,
 }
 
 // What to do in a round, and why.
-pub data Ruling { move: Move, verdict: Verdict = :no_forecast, is_held: Bool = false }
+pub data Ruling {
+  move: Move,
+  verdict: Verdict = :no_forecast,
+  is_held: Bool = false,
+  cut_short: CutShort = :no,
+}
 
 pub fn Follower.new(
   take routes: Routes,
@@ -124,11 +134,14 @@ fn Follower.play_on_own_account(edit self, round: [Cost?], forecast: [List<Cost?
     if verdict is :followed { mode = proposal }
   }
 
-  // A stay gives way if its mode can't serve the round, or can't do so within the limit.
-  is_held = mode != account.mode
-    and account.stay_left > 0
-    and round[account.mode] is some(staying)
-    and spent + staying <= budget(@baseline, @allowance, account.mode)
+  is_early = mode != account.mode and account.stay_left > 0
+  cut_short: CutShort = if is_early {
+    reason_to_cut_short(spent, round[account.mode], budget(@baseline, @allowance, account.mode))
+  } else {
+    :no
+  }
+
+  is_held = is_early and cut_short is :no
   if is_held {
     mode = account.mode
     if verdict is :followed { verdict = :overruled }
@@ -149,6 +162,9 @@ fn Follower.play_on_own_account(edit self, round: [Cost?], forecast: [List<Cost?
     saved: @baseline.spent() - (spent + switch_cost + work_cost),
     overruled: account.overruled + if verdict is :overruled { 1 } else { 0 },
     held: account.held + if is_held { 1 } else { 0 },
+    cut_short_cannot_serve: account.cut_short_cannot_serve
+      + if cut_short is :cannot_serve { 1 } else { 0 },
+    cut_short_by_limit: account.cut_short_by_limit + if cut_short is :limit { 1 } else { 0 },
     stay_left: if stay > 0 { stay - 1 } else { 0 },
   }
 
@@ -156,7 +172,14 @@ fn Follower.play_on_own_account(edit self, round: [Cost?], forecast: [List<Cost?
     move: Move { chain: routes.chain(account.mode, mode), mode, work_cost },
     verdict,
     is_held,
+    cut_short,
   }
+}
+
+// A stay gives way if its mode can't serve the round, or can't do so within its budget.
+fn reason_to_cut_short(spent: Total, work_cost: Cost?, most: Total) -> CutShort {
+  staying = work_cost else return :cannot_serve
+  if spent + staying <= most { :no } else { :limit }
 }
 
 // The most that a program in `mode` may have spent. It's the limit, less the switch to the
@@ -196,7 +219,7 @@ spec fn is_played(
   ruling: Ruling,
   after: Follower,
 ) -> Bool {
-  Ruling { move, verdict, is_held } = ruling
+  Ruling { move, verdict, is_held, .. } = ruling
   (earlier, later) = (before.account(), after.account())
   is_round_played(before.baseline, round, after.baseline)
     and is_ruled(before, round, forecast, verdict, is_held, after)

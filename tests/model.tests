@@ -1,6 +1,6 @@
 // Checks every rule in NOTES.md from outside, against a model that shares no code with the package.
 
-import modeswitch { Cost, Decision, Report, Stay, Switcher, Total, Verdict }
+import modeswitch { Cost, CutShort, Decision, Report, Stay, Switcher, Total, Verdict }
 import random
 
 const impossible: Total = 1 << 100
@@ -23,6 +23,8 @@ type Model {
   // The number of rounds that came before the latest switch's.
   switched_at: Int? = none,
   held: Int = 0,
+  // The reason for each switch that came during a stay.
+  cuts: List<CutShort> = [],
 }
 
 fn or_impossible(cost: Cost?) -> Total {
@@ -104,14 +106,17 @@ fn Model.expected(self, round: [Cost?], forecast: [List<Cost?>]) -> (Int, Verdic
   if needed <= @limit() { (proposal, :followed) } else { (otherwise, :overruled) }
 }
 
+fn Model.is_in_stay(self) -> Bool {
+  @switched_at is some(switched_at) and @rounds - switched_at < @least_stay
+}
+
 // A mode that can't serve the round costs `impossible`, which is past any limit.
 fn Model.must_remain(self, round: [Cost?]) -> Bool {
-  switched_at = @switched_at else return false
   needed = @paid_for_work
     + @paid_for_switching
     + or_impossible(round[@mode])
     + @distance[@mode][@baseline_mode]
-  @rounds - switched_at < @least_stay and needed <= @limit()
+  @is_in_stay() and needed <= @limit()
 }
 
 // Does as the decision says, and checks each step.
@@ -131,6 +136,14 @@ fn Model.obey(edit self, round: [Cost?], forecast: [List<Cost?>], decision: Deci
   expect decision.mode == @mode or decision.work_cost < or_impossible(round[@mode])
   expect decision.conversions.sum(step => Total(step.cost)) == @distance[@mode][decision.mode]
   if round.all(cost => cost == round[0]) { expect decision.conversions.is_empty() }
+
+  if decision.mode != @mode and @is_in_stay() {
+    reason: CutShort = if round[@mode] is none { :cannot_serve } else { :limit }
+    expect decision.cut_short == reason
+    @cuts.push(reason)
+  } else {
+    expect decision.cut_short == :no
+  }
 
   if decision.mode != @mode {
     @switches += 1
@@ -159,6 +172,8 @@ fn Model.report(self) -> Report {
     saved_by_forecasts: @baseline_paid - @paid_for_work - @paid_for_switching,
     overruled: @overruled,
     held: @held,
+    cut_short_cannot_serve: @cuts.count(reason => reason is :cannot_serve),
+    cut_short_by_limit: @cuts.count(reason => reason is :limit),
   }
 }
 

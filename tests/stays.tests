@@ -23,7 +23,7 @@ fn staying(least_stay: Stay, allowance: Cost = 1000) -> Switcher<Storage> {
   Switcher<Storage>.new(Storage.all, :sparse, conversion_cost, allowance, least_stay)
 }
 
-// Describes the decision, as in "dense held overruled".
+// Describes the decision, as in "dense held overruled" or "sparse (cut short: limit)".
 fn play(edit switcher: Switcher<Storage>, round: Round, forecast: [Round] = []) -> Text {
   decision = if forecast.is_empty() {
     switcher.decide(storage => cost_in(storage, round))
@@ -38,6 +38,7 @@ fn play(edit switcher: Switcher<Storage>, round: Round, forecast: [Round] = []) 
   var words = "{decision.mode}"
   if decision.is_held { words.add(" held") }
   if decision.forecast is not :no_forecast { words.add(" {decision.forecast}") }
+  if decision.cut_short is not :no { words.add(" (cut short: {decision.cut_short})") }
   words
 }
 
@@ -49,6 +50,9 @@ fn play_all(edit switcher: Switcher<Storage>, rounds: [Round]) -> Text {
 fn totals(report: Report) -> (Total, Total, Total) {
   (report.spent(), report.baseline(), report.hindsight)
 }
+
+// The stays that were cut short because their mode couldn't serve, and by the limit.
+fn cuts(report: Report) -> (Int, Int) { (report.cut_short_cannot_serve, report.cut_short_by_limit) }
 
 // The switcher has a least stay of 3, and has played one heavy round.
 fn check_rest_of_stay(edit switcher: Switcher<Storage>) {
@@ -155,22 +159,67 @@ test "a chain starts one stay" {
 
 test "nobody is held in a mode that can't serve the round, or only past the limit" {
   round: Round = (10, each(none, some(Cost(1027)), some(Cost(Int.max_value()))))
+  cut = if round.1 is none { "(cut short: cannot_serve)" } else { "(cut short: limit)" }
   var plain = staying(3)
-  expect play_all(edit plain, [heavy, round, heavy]) == "dense, sparse, sparse held"
+  expect play_all(edit plain, [heavy, round, heavy]) == "dense, sparse {cut}, sparse held"
 
   var forecasting = staying(3)
   expect play(edit forecasting, heavy) == "dense"
-  expect play(edit forecasting, round, [light]) == "sparse followed"
+  expect play(edit forecasting, round, [light]) == "sparse followed {cut}"
 }
 
 test "a stay is cut short once the allowance can't pay for it" {
   (allowance, expected) = each(
-    (0, "dense, sparse, sparse"),
-    (123, "dense, sparse, sparse"),
-    (124, "dense, dense held, sparse"),
-    (262, "dense, dense held, sparse"),
+    (0, "dense, sparse (cut short: limit), sparse"),
+    (123, "dense, sparse (cut short: limit), sparse"),
+    (124, "dense, dense held, sparse (cut short: limit)"),
+    (262, "dense, dense held, sparse (cut short: limit)"),
     (263, "dense, dense held, dense held"),
   )
   var switcher = staying(3, allowance)
   expect play_all(edit switcher, [heavy, light, light]) == expected
+}
+
+test "the report counts a stay that the limit cut short, and not one that ran out" {
+  (allowance, expected, spent, held, by_limit) = each(
+    (0, "dense, sparse (cut short: limit), sparse, sparse", 180, 0, 1),
+    (123, "dense, sparse (cut short: limit), sparse, sparse", 180, 0, 1),
+    (124, "dense, dense held, sparse (cut short: limit), sparse", 320, 1, 1),
+    (1000, "dense, dense held, dense held, sparse", 460, 2, 0),
+  )
+  var switcher = staying(3, allowance)
+  expect play_all(edit switcher, [heavy, light, light, light]) == expected
+
+  report = switcher.report()
+  expect report.spent() == spent and report.held == held and cuts(report) == (0, by_limit)
+}
+
+test "a long run wears the allowance out, and the report shows it" {
+  var switcher = staying(3)
+  for _ in 0..1000 { _ = play_all(edit switcher, [heavy, light, light, light]) }
+
+  report = switcher.report()
+  expect report.spent() == 198_910 and report.baseline() == 180_000
+  expect report.switches == 1994 and report.held == 137 and cuts(report) == (0, 1122)
+}
+
+test "a mode that can't serve cuts its stay short, if it has one" {
+  (least_stay, cut, count) = each((3, " (cut short: cannot_serve)", 2), (1, "", 0))
+  var switcher = staying(least_stay, 0)
+  expect play(edit switcher, heavy) == "dense"
+  expect play(edit switcher, (none, none)) fails Unservable {}
+  expect play_all(edit switcher, [(10, none), (none, 50)]) == "sparse{cut}, dense{cut}"
+
+  report = switcher.report()
+  expect report.rounds == 3 and report.spent() == 270 and cuts(report) == (count, 0)
+}
+
+test "a forecast is still followed when its switch cuts a stay short" {
+  var switcher = staying(3, 0)
+  expect play(edit switcher, heavy) == "dense"
+  expect play(edit switcher, light, [light]) == "sparse followed (cut short: limit)"
+
+  report = switcher.report()
+  expect report.spent() == 160 and report.overruled == 0 and report.held == 0
+  expect cuts(report) == (0, 1)
 }
