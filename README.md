@@ -52,6 +52,13 @@ A cost is an Int from 0 up, in one unit of your choice, and totals have 128 bits
 panics, so check one that comes from outside, as in `Cost.of(n) else fail BadCost {}`. Your failure
 passes through, and the round isn't counted.
 
+**A switch is judged together with its way back,** since the switcher can't know that you'll never
+return. So a huge price is no stand-in for a one-way conversion: it blocks the cheap way there too.
+Say that going dense costs 60 and coming back 1,000,000,000, and each round costs 200 when sparse and
+50 when dense. Then 10,000 rounds never switch, even with true forecasts of 24 rounds, and spend
+2,000,000 against a hindsight of 500,060. A move out of a mode that can't serve the round weighs the
+way back too, so it may take a far dearer switch whose way back is cheap.
+
 With n modes, making a switcher takes n³ steps, and a round takes n². Memory is n², however many
 rounds there are. bench/main.stet measured these times:
 

@@ -218,3 +218,34 @@ test "before any round, nothing is spent and there's no ratio" {
   report = starting_in(:dense).report()
   expect report.spent() == 0 and report.hindsight == 0 and report.ratio() is none
 }
+
+test "a switch waits until the evidence covers its way back too" {
+  var switcher = Switcher<Storage>.new([:sparse, :dense], :sparse, (_, to) => if to is :dense {
+    60
+  } else {
+    1000
+  })
+
+  for round in 1..=8 {
+    decision = switcher.decide(storage => if storage is :dense { 50 } else { 200 })
+    expect decision.mode == if round < 8 { :sparse } else { :dense }
+  }
+
+  expect switcher.report().spent() == 1510 and switcher.report().hindsight == 460
+}
+
+type Site = a | b | c
+
+table lopsided_cost(from: Site, to: Site) -> Cost? {
+  :a | :b => 1
+  :b | :a => 1_000_000
+  :a | :c => 900_000
+  :c | :a => 0
+  _  | _  => none
+}
+
+test "a forced move weighs the way back too" {
+  var switcher = Switcher<Site>.new(Site.all, :a, lopsided_cost)
+  expect switcher.decide(site => if site is :a { none } else { 10 }).mode == :c
+  expect switcher.report().spent() == 900_010 and switcher.report().hindsight == 11
+}

@@ -102,6 +102,24 @@ test "when the forecasts stop, it rejoins the baseline only for cheaper work" {
   expect totals(switcher.report()) == (249, 189, 189) and switcher.report().overruled == 0
 }
 
+test "a huge price for the way back blocks the way there, even with true forecasts" {
+  var switcher = Switcher<Storage>.new(
+    Storage.all,
+    :sparse,
+    (_, to) => if to is :dense { 60 } else { 1_000_000_000 },
+    each(0, Int.max_value()),
+  )
+
+  heavy: Round = (200, 50)
+  length = each(0, 24)
+  for left in reverse 0..10_000 {
+    _ = play(edit switcher, heavy, List.filled(min(length, left), heavy))
+  }
+
+  report = switcher.report()
+  expect totals(report) == (2_000_000, 2_000_000, 500_060) and report.switches == 0
+}
+
 test "a tie between plans goes to the current mode" {
   var tied = allowing(1000)
   expect play(edit tied, (100, 50), [(100, 50)]) == (:sparse, :followed)
