@@ -108,6 +108,13 @@ came true. It's overruled if following it, and then switching to the baseline's 
 limit. Then, as with no forecast, you go to the baseline's mode, unless the work costs no more where
 you are. A forecast round that no mode can serve is left out.
 
+**Give what's left of a forecast again in every round.** The switcher doesn't remember it. If you
+don't, it may pay for a switch, go back to the baseline's mode for the smallest saving, and then pay
+for the switch again. So even a true forecast can cost more than none. With the first example's prices
+and an allowance of 1,000, take three rounds that cost 90, 49 and 200 when sparse, and 50 when dense.
+With a true forecast in the first round alone, you go dense, sparse and dense, and spend 309 against
+the baseline's 249. Give the rest of it in the second round too, and you stay dense and spend 210.
+
 **Choosing the allowance.** It's what you're prepared to lose beyond that tenth, once for the
 switcher's whole life. Start with the price of the dearest round trip between two of your modes,
 which is enough the first time that a forecast departs from the baseline. Each further such amount

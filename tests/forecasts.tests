@@ -8,6 +8,7 @@ type Storage = sparse | dense
 type Round = (Cost?, Cost?)
 
 const busy: Round = (90, 50)
+const heavy: Round = (200, 50)
 const unservable: Round = (none, none)
 
 fn cost_in(storage: Storage, round: Round) -> Cost? {
@@ -102,6 +103,21 @@ test "when the forecasts stop, it rejoins the baseline only for cheaper work" {
   expect totals(switcher.report()) == (249, 189, 189) and switcher.report().overruled == 0
 }
 
+test "a true forecast can cost more than none, unless what's left of it is given again" {
+  lull: Round = (49, 50)
+  var once = allowing(1000)
+  expect play(edit once, busy, [lull, heavy]) == (:dense, :followed)
+  expect play(edit once, lull, []) == (:sparse, :no_forecast)
+  expect play(edit once, heavy, []) == (:dense, :no_forecast)
+  expect totals(once.report()) == (309, 249, 210)
+
+  var again = allowing(1000)
+  expect play(edit again, busy, [lull, heavy]) == (:dense, :followed)
+  expect play(edit again, lull, [heavy]) == (:dense, :followed)
+  expect play(edit again, heavy, []) == (:dense, :no_forecast)
+  expect totals(again.report()) == (210, 249, 210)
+}
+
 test "a huge price for the way back blocks the way there, even with true forecasts" {
   var switcher = Switcher<Storage>.new(
     Storage.all,
@@ -110,7 +126,6 @@ test "a huge price for the way back blocks the way there, even with true forecas
     each(0, Int.max_value()),
   )
 
-  heavy: Round = (200, 50)
   length = each(0, 24)
   for left in reverse 0..10_000 {
     _ = play(edit switcher, heavy, List.filled(min(length, left), heavy))
