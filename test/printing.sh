@@ -35,3 +35,47 @@ stet run decision.stet > printed
 diff - printed <<'END'
 Decision { conversions: [Conversion { from: dense, to: sparse, cost: 40 }], mode: sparse, work_cost: 10, forecast: followed, is_held: false, cut_short: limit }
 END
+
+# A generic function is checked against its signature alone. So this compiles only if all that the
+# calls return or fail with prints for every mode that prints by itself.
+cat > any_mode.stet <<'END'
+import local/modeswitch { SetupError, Switcher, Unservable }
+
+fn print_all<Mode: Owned + Copy + Equal + Shown>(first: Mode, second: Mode) {
+  var switcher = Switcher<Mode>.new([first, second], first, (_, _) => 5) catch _ {
+    panic("the setup is valid")
+  }
+
+  decision = switcher.decide(mode => if mode == second { 1 } else { none })
+  _ = "{decision.forecast} {decision.cut_short} {switcher.report()}"
+  _ = "{SetupError<Mode>.no_route(first, second)} {Unservable {}}"
+  Console.print("{decision}")
+}
+
+data Site { name: Text, zone: Int? }
+
+type Shard { number: Int }
+
+Shard is Shown {
+  fn text(self) -> Text { "shard-{@number}" }
+}
+
+fn main() {
+  print_all<Text>("east", "far west")
+  print_all(Site { name: "east", zone: none }, Site { name: "west", zone: 2 })
+  print_all(Shard { number: 1 }, Shard { number: 2 })
+  print_all<Text>("short", "0".repeat(2000))
+}
+END
+
+stet run any_mode.stet > printed
+rest="work_cost: 1, forecast: no_forecast, is_held: false, cut_short: no"
+east='Site { name: "east", zone: none }'
+west='Site { name: "west", zone: some(2) }'
+long=$(printf '%02000d' 0)
+diff - printed <<END
+Decision { conversions: [Conversion { from: "east", to: "far west", cost: 5 }], mode: far west, $rest }
+Decision { conversions: [Conversion { from: $east, to: $west, cost: 5 }], mode: $west, $rest }
+Decision { conversions: [Conversion { from: shard-1, to: shard-2, cost: 5 }], mode: shard-2, $rest }
+Decision { conversions: [Conversion { from: "short", to: "$long", cost: 5 }], mode: $long, $rest }
+END
