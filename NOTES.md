@@ -28,6 +28,8 @@ None.
 14. A decision says that it cut a stay short exactly when it switches during one. Its reason is true,
     and the report counts just those decisions, each under its reason.
 15. Making a switcher never panics for an allowance and a least stay from 0 up.
+16. A program that imports the package can print a decision, with all of its fields, whenever my mode
+    prints by itself.
 
 ## Other rules
 - Every mode has to be reachable from every other, so a conversion with no way back is refused.

@@ -45,8 +45,14 @@ It stays sparse for four rounds, converts for the fifth, and ends with
 | `mode()` | Returns the current mode. |
 | `report()` | Returns `rounds`, `switches`, `spent_on_work`, `spent_on_switching` and `hindsight`, with `spent()`, `regret()` and `ratio()`, which is none while `hindsight` is 0. For forecasts it has `baseline()`, `saved_by_forecasts`, which may be negative, and the number of rounds `overruled`. For stays it has the number of rounds `held`, `cut_short_cannot_serve` and `cut_short_by_limit`. |
 
-A mode is any value that has `==`, such as a variant, a number or a Text. One that holds a NaN
+A mode is any value that has `==`, can be copied and borrows nothing, such as a variant, a number or a
+Text. So a borrowed string, which is a Str, doesn't compile as one: use a Text. A mode that holds a NaN
 doesn't equal itself, so it's refused.
+
+A report always prints, as in `"{report}"`. A decision prints with all of its fields, and a
+`SetupError` prints, whenever your mode prints by itself. An optional doesn't, so if your modes are
+optionals, printing either doesn't compile: use a variant. If your mode holds a Text, a collection or a
+Box, a conversion doesn't print alone, so print its fields or the whole decision.
 
 A cost is an Int from 0 up, in one unit of your choice, and totals have 128 bits. A negative cost
 panics, so check one that comes from outside, as in `Cost.of(n) else fail BadCost {}`. Your failure

@@ -53,6 +53,17 @@ pub data Decision<Mode: Owned> {
   cut_short: CutShort = :no,
 }
 
+// Another package can't print a record by its parts if it holds a list. The pattern names every
+// field, so that a new one isn't left out. The conversions come last, since a log cuts a long text.
+Decision<Mode: Owned + Shown> is Shown {
+  fn text(self) -> Text {
+    Decision { conversions, mode, work_cost, forecast, is_held, cut_short } = self
+    steps = conversions.map(step => "{step.from} to {step.to} at {step.cost}").join(", ")
+    "Decision \{ mode: {mode}, work_cost: {work_cost}, forecast: {forecast}, is_held: {is_held}, "
+      + "cut_short: {cut_short}, conversions: [{steps}] }"
+  }
+}
+
 // What became of a round's forecast: `:followed`, `:overruled` or `:no_forecast`.
 pub type Verdict = follower.Verdict
 

@@ -179,6 +179,16 @@ test "failures say what's wrong" {
   expect "{Unservable {}}" == "no mode can serve this round"
 }
 
+test "a decision prints each of its conversions in order, or none" {
+  var switcher = Switcher<Storage>.new(Storage.all, :packed, conversion_cost, 1000, least_stay: 2)
+  expect "{switcher.decide(storage => if storage is :dense { 4 } else { none })}"
+    == "Decision \{ mode: dense, work_cost: 4, forecast: no_forecast, is_held: false, "
+      + "cut_short: no, conversions: [packed to sparse at 2, sparse to dense at 10] }"
+  expect "{switcher.decide(storage => if storage is :dense { 99 } else { 0 })}"
+    == "Decision \{ mode: dense, work_cost: 99, forecast: no_forecast, is_held: true, "
+      + "cut_short: no, conversions: [] }"
+}
+
 test "the report sets the spending beside the planner's" {
   var switcher = starting_in(:sparse)
   for _ in 0..6 {

@@ -33,7 +33,7 @@ END
 
 stet run decision.stet > printed
 diff - printed <<'END'
-Decision { conversions: [Conversion { from: dense, to: sparse, cost: 40 }], mode: sparse, work_cost: 10, forecast: followed, is_held: false, cut_short: limit }
+Decision { mode: sparse, work_cost: 10, forecast: followed, is_held: false, cut_short: limit, conversions: [dense to sparse at 40] }
 END
 
 # A generic function is checked against its signature alone. So this compiles only if all that the
@@ -74,8 +74,8 @@ east='Site { name: "east", zone: none }'
 west='Site { name: "west", zone: some(2) }'
 long=$(printf '%02000d' 0)
 diff - printed <<END
-Decision { conversions: [Conversion { from: "east", to: "far west", cost: 5 }], mode: far west, $rest }
-Decision { conversions: [Conversion { from: $east, to: $west, cost: 5 }], mode: $west, $rest }
-Decision { conversions: [Conversion { from: shard-1, to: shard-2, cost: 5 }], mode: shard-2, $rest }
-Decision { conversions: [Conversion { from: "short", to: "$long", cost: 5 }], mode: $long, $rest }
+Decision { mode: far west, $rest, conversions: [east to far west at 5] }
+Decision { mode: $west, $rest, conversions: [$east to $west at 5] }
+Decision { mode: shard-2, $rest, conversions: [shard-1 to shard-2 at 5] }
+Decision { mode: $long, $rest, conversions: [short to $long at 5] }
 END
