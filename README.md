@@ -217,9 +217,9 @@ forecasts, allowance and least stay, except where a rule or the next section say
   asked again after it has failed. A forecast is asked only if the real round's costs were all
   given, and some mode can serve it.
 - `new`, `decide` and `decide_with_forecast` always end, even if free conversions form a circle.
-- `new`, `decide`, `mode` and `report` don't panic. For `new`, that's proved only if you give no
-  allowance or least stay. For `decide`, it's until 2^63 − 1 rounds, or 2^126 units of your spending
-  or the baseline's, past which an overflow is checked at run time.
+- `new`, `decide`, `mode` and `report` don't panic. For `new`, that's with any allowance and least
+  stay from 0 up. For `decide`, it's until 2^63 − 1 rounds, or 2^126 units of your spending or the
+  baseline's, past which an overflow is checked at run time.
 
 ### Where the proofs stop
 - They take your cost function to be a table of answers, any of which may be none or a failure. So
@@ -235,7 +235,6 @@ forecasts, allowance and least stay, except where a rule or the next section say
 - Modes that are bare Texts.
 - That `new` asks about each direction just once, and that a cost function's failure reaches you as
   it was.
-- That `new` doesn't panic when it's given an allowance or a least stay.
 - That `decide_with_forecast` doesn't panic, and that it asks for each cost just once, in order.
 - `spent()`, `baseline()`, `regret()`, `ratio()` and the wording of the failures.
 

@@ -149,6 +149,11 @@ test "other floats can be modes" {
   expect Switcher<F64>.new([0.0, -0.0], 0.0, (_, _) => 5) fails :repeated_mode(_)
 }
 
+test "any allowance and least stay make a switcher" (allowance: Cost, least_stay: Stay) {
+  regions: List<Text> = ["east", "west"]
+  expect Switcher<Text>.new(regions, "west", (_, _) => 5, allowance, least_stay).mode() == "west"
+}
+
 test "one mode needs no conversions" {
   var switcher = Switcher.new([7], 7, (_, _) => panic("there's nothing to convert to"))
   expect switcher.decide(_ => 3).mode == 7

@@ -1,9 +1,11 @@
 // A function that takes a closure is proved only for the closures that the package passes it. So
 // this file passes ones that read their answers from a table, which can stand for any caller's.
+// A function that claims never to panic has to pass on every other argument too, since one that's
+// left out is covered only at its default.
 //
 // It has no "pub module" line, so the package's users can't import it.
 
-import ./modeswitch { Cost, Decision, Report, Switcher }
+import ./modeswitch { Cost, Decision, Report, Stay, Switcher }
 
 // A cost function's own failure.
 pub data NoEstimate {}
@@ -12,10 +14,18 @@ pub fn new_with_any_costs(
   modes: [Int],
   start: Int,
   answers: Map<(Int, Int), Cost?>,
+  allowance: Cost,
+  least_stay: Stay,
 ) -> Switcher<Int> {
   claim never panics
 
-  Switcher<Int>.new(modes, start, (from, to) => answers.get((from, to)) else fail NoEstimate {})
+  Switcher<Int>.new(
+    modes,
+    start,
+    (from, to) => answers.get((from, to)) else fail NoEstimate {},
+    allowance,
+    least_stay,
+  )
 }
 
 pub fn decide_with_any_costs(
@@ -52,12 +62,14 @@ pub fn new_with_float_modes(
   modes: [F64],
   start: F64,
   answers: Map<(u64, u64), Cost?>,
+  allowance: Cost,
+  least_stay: Stay,
 ) -> Switcher<F64> {
   claim never panics
 
   Switcher<F64>.new(modes, start, (from, to) => {
     answers.get((from.bits(), to.bits())) else fail NoEstimate {}
-  })
+  }, allowance, least_stay)
 }
 
 pub fn decide_with_float_modes(
@@ -89,10 +101,18 @@ pub fn new_with_variant_modes(
   modes: [Variant],
   start: Variant,
   answers: Map<(Variant, Variant), Cost?>,
+  allowance: Cost,
+  least_stay: Stay,
 ) -> Switcher<Variant> {
   claim never panics
 
-  Switcher<Variant>.new(modes, start, (from, to) => answers.get((from, to)) else fail NoEstimate {})
+  Switcher<Variant>.new(
+    modes,
+    start,
+    (from, to) => answers.get((from, to)) else fail NoEstimate {},
+    allowance,
+    least_stay,
+  )
 }
 
 pub fn decide_with_variant_modes(
