@@ -200,6 +200,8 @@ forecasts, allowance and least stay, except where a rule or the next section say
   switching to the baseline's mode would pass the limit. No other round is held, so none is if the
   least stay is 0 or 1.
 - A held round has no conversions, and you're charged just its work in the mode that you're in.
+- A decision says that it cut a stay short exactly when it switches during one, and its reason is
+  true.
 - Every switch is a chain of your conversions, at your prices, and no chain is cheaper.
 - A round that costs the same everywhere causes no switch. In fact, a mode that can serve the round
   is only left for one where the round's work is cheaper.
@@ -237,6 +239,7 @@ forecasts, allowance and least stay, except where a rule or the next section say
   it was.
 - That `decide_with_forecast` doesn't panic, and that it asks for each cost just once, in order.
 - `spent()`, `baseline()`, `regret()`, `ratio()` and the wording of the failures.
+- What a decision prints. test/printing.sh checks that from a program that has added the package.
 
 tests/model.tests also checks the rules through the public calls, against an independent model, with
 up to 65 modes, or 17 with forecasts, or 8 with stays, and costs near the largest Int.

@@ -6,7 +6,7 @@
 pub module
 
 import ./core/costs
-import ./core/follower { Follower, Ruling, is_ruled }
+import ./core/follower { Follower, Ruling, is_cut_explained, is_ruled }
 import ./core/forecast { are_rounds }
 import ./core/policy {
   is_best_of_first, is_every_switch_within, is_round_played, is_skew_at_most, spending_is_bounded,
@@ -378,7 +378,9 @@ pub fn Switcher.report(self) -> Report {
 
   // With no stays and no forecast so far, the baseline's spending is the caller's own.
   claim if @follower.own is none { result.saved_by_forecasts == 0 and result.overruled == 0 }
-  claim if @follower.least_stay <= 1 { result.held == 0 }
+  claim if @follower.least_stay <= 1 {
+    result.held == 0 and result.cut_short_cannot_serve == 0 and result.cut_short_by_limit == 0
+  }
 
   // It stays within a fixed multiple of the planner's, plus a constant, at any prices.
   claim every dearest: Total {
@@ -504,8 +506,8 @@ spec fn Switcher.is_harmless(
     }
 }
 
-// Whether the baseline and the planner were given just the real round, and the mode and the verdict
-// are the ones that the forecast, the stay and the limit call for.
+// Whether the baseline and the planner were given just the real round, and the mode, the verdict
+// and what's said of the stay are the ones that the forecast, the stay and the limit call for.
 spec fn Switcher.is_decided(
   self,
   before: Switcher<Mode>,
@@ -515,6 +517,7 @@ spec fn Switcher.is_decided(
 ) -> Bool {
   is_round_played(before.follower.baseline, costs, @follower.baseline)
     and is_ruled(before.follower, costs, forecast, decision.forecast, decision.is_held, @follower)
+    and is_cut_explained(before.follower, costs, decision.cut_short, @follower)
     and (@follower.own is none) == (before.follower.own is none and forecast.is_empty())
 }
 
@@ -525,6 +528,10 @@ spec fn is_charged<Mode: Owned>(before: Report, decision: Decision<Mode>, after:
     and after.switches == before.switches + (if decision.conversions.is_empty() { 0 } else { 1 })
     and after.overruled == before.overruled + (if decision.forecast is :overruled { 1 } else { 0 })
     and after.held == before.held + (if decision.is_held { 1 } else { 0 })
+    and after.cut_short_cannot_serve
+      == before.cut_short_cannot_serve + (if decision.cut_short is :cannot_serve { 1 } else { 0 })
+    and after.cut_short_by_limit
+      == before.cut_short_by_limit + (if decision.cut_short is :limit { 1 } else { 0 })
     and after.spent_on_work == before.spent_on_work + decision.work_cost
     and after.spent_on_switching == before.spent_on_switching + price
 }

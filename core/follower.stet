@@ -30,9 +30,18 @@ pub type Follower {
       and 0 <= own.switches <= @baseline.rounds
       and 0 <= own.overruled <= @baseline.rounds
       and 0 <= own.held <= @baseline.rounds
+      and own.cut_short_cannot_serve >= 0
+      and own.cut_short_by_limit >= 0
+      and own.cut_short_cannot_serve + own.cut_short_by_limit <= own.switches
   }
-  // A least stay of 0 or 1 never holds a round, and a longer one needs the program's own account.
-  claim if @least_stay <= 1 and @own is some(own) { own.stay_left == 0 and own.held == 0 }
+  // A least stay of 0 or 1 never holds a round, and is never cut short.
+  claim if @least_stay <= 1 and @own is some(own) {
+    own.stay_left == 0
+      and own.held == 0
+      and own.cut_short_cannot_serve == 0
+      and own.cut_short_by_limit == 0
+  }
+  // A longer one needs the program's own account.
   claim if @least_stay > 1 { @own is not none }
   claim if @own is some(own) { own.total() + own.saved == total_of(@baseline) }
   // The planner could have done what the program did, so it never looks worse.
@@ -219,10 +228,11 @@ spec fn is_played(
   ruling: Ruling,
   after: Follower,
 ) -> Bool {
-  Ruling { move, verdict, is_held, .. } = ruling
+  Ruling { move, verdict, is_held, cut_short } = ruling
   (earlier, later) = (before.account(), after.account())
   is_round_played(before.baseline, round, after.baseline)
     and is_ruled(before, round, forecast, verdict, is_held, after)
+    and is_cut_explained(before, round, cut_short, after)
     and is_sound(after.baseline.hindsight.routes, earlier.mode, round, move)
     and after.allowance == before.allowance
     and after.least_stay == before.least_stay
@@ -231,6 +241,10 @@ spec fn is_played(
     and later.switches == earlier.switches + (if move.chain.is_empty() { 0 } else { 1 })
     and later.overruled == earlier.overruled + (if verdict is :overruled { 1 } else { 0 })
     and later.held == earlier.held + (if is_held { 1 } else { 0 })
+    and later.cut_short_cannot_serve
+      == earlier.cut_short_cannot_serve + (if cut_short is :cannot_serve { 1 } else { 0 })
+    and later.cut_short_by_limit
+      == earlier.cut_short_by_limit + (if cut_short is :limit { 1 } else { 0 })
     and later.spent_on_work == earlier.spent_on_work + move.work_cost
     and later.spent_on_switching == earlier.spent_on_switching + price_of(move.chain)
 }
@@ -299,4 +313,25 @@ spec fn is_stay_applied(
   is_held == (wanted != earlier.mode and earlier.stay_left > 0 and can_remain)
     and later.mode == (if is_held { earlier.mode } else { wanted })
     and later.stay_left == max(stay - 1, 0)
+}
+
+// Whether a round is said to cut a stay short just if it switches during one, for a true reason.
+pub spec fn is_cut_explained(
+  before: Follower,
+  round: [Cost?],
+  cut_short: CutShort,
+  after: Follower,
+) -> Bool {
+  earlier = before.account()
+  routes = after.baseline.hindsight.routes
+  if not (round.size == routes.mode_count() and earlier.mode < round.size) { return false }
+  is_cut = after.account().mode != earlier.mode and earlier.stay_left > 0
+  match cut_short {
+    :no => not is_cut
+    :cannot_serve => is_cut and round[earlier.mode] is none
+    :limit => is_cut
+      and round[earlier.mode] is some(staying)
+      and earlier.total() + staying + routes.cost(earlier.mode, after.baseline.mode)
+        > limit_for(after.baseline, before.allowance)
+  }
 }

@@ -1,4 +1,4 @@
-// Checks every rule in NOTES.md from outside, against a model that shares no code with the package.
+// Checks the rules in NOTES.md from outside, against a model that shares no code with the package.
 
 import modeswitch { Cost, CutShort, Decision, Report, Stay, Switcher, Total, Verdict }
 import random
