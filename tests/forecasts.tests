@@ -1,52 +1,14 @@
 // Worked cases of forecasts, through the public calls.
 
 import modeswitch { Cost, Report, Switcher, Total, Unservable, Verdict }
-
-type Storage = sparse | dense
-
-// A round's cost when sparse, and when dense.
-type Round = (Cost?, Cost?)
-
-const busy: Round = (90, 50)
-const heavy: Round = (200, 50)
-const unservable: Round = (none, none)
-
-fn cost_in(storage: Storage, round: Round) -> Cost? {
-  if storage is :sparse { round.0 } else { round.1 }
-}
-
-fn allowing(allowance: Cost) -> Switcher<Storage> {
-  Switcher<Storage>.new(
-    Storage.all,
-    :sparse,
-    (_, to) => if to is :dense { 60 } else { 40 },
-    allowance,
-  )
-}
-
-fn play(edit switcher: Switcher<Storage>, round: Round, forecast: [Round]) -> (Storage, Verdict) {
-  decision = if forecast.is_empty() {
-    switcher.decide(storage => cost_in(storage, round))
-  } else {
-    switcher.decide_with_forecast(
-      storage => cost_in(storage, round),
-      forecast.size,
-      (index, storage) => cost_in(storage, forecast[index]),
-    )
-  }
-
-  (decision.mode, decision.forecast)
-}
-
-// What was spent by the caller, the baseline and the planner.
-fn totals(report: Report) -> (Total, Total, Total) {
-  (report.spent(), report.baseline(), report.hindsight)
+import ./storage {
+  NoEstimate, Round, Storage, busy, cost_in, heavy, new_switcher, play, totals, unservable,
 }
 
 fn check_true_forecast(edit switcher: Switcher<Storage>) {
-  expect play(edit switcher, busy, [busy, busy]) == (:dense, :followed)
-  expect play(edit switcher, busy, [busy]) == (:dense, :followed)
-  expect play(edit switcher, busy, []) == (:dense, :no_forecast)
+  expect play(edit switcher, busy, [busy, busy]) == "dense followed"
+  expect play(edit switcher, busy, [busy]) == "dense followed"
+  expect play(edit switcher, busy) == "dense"
 
   report = switcher.report()
   expect totals(report) == (210, 290, 210)
@@ -54,17 +16,17 @@ fn check_true_forecast(edit switcher: Switcher<Storage>) {
 }
 
 test "a true forecast brings a switch forward" {
-  var switcher = allowing(100)
+  var switcher = new_switcher(allowance: 100)
   check_true_forecast(edit switcher)
 }
 
 test "a proposal is followed right up to the limit, and no further" {
-  var within = allowing(51)
-  expect play(edit within, busy, [busy, busy]) == (:dense, :followed)
+  var within = new_switcher(allowance: 51)
+  expect play(edit within, busy, [busy, busy]) == "dense followed"
   expect totals(within.report()) == (110, 90, 90)
 
-  var beyond = allowing(50)
-  expect play(edit beyond, busy, [busy, busy]) == (:sparse, :overruled)
+  var beyond = new_switcher(allowance: 50)
+  expect play(edit beyond, busy, [busy, busy]) == "sparse overruled"
   expect totals(beyond.report()) == (90, 90, 90)
 }
 
@@ -77,17 +39,13 @@ test "the allowance is 0 unless it's given" {
 }
 
 test "a forecast that keeps being wrong is overruled" {
-  var switcher = allowing(100)
-  expect play(edit switcher, busy, [busy, busy]) == (:dense, :followed)
+  var switcher = new_switcher(allowance: 100)
+  expect play(edit switcher, busy, [busy, busy]) == "dense followed"
   expect switcher.report().spent() == 110
 
-  expected: List<(Storage, Verdict, Total)> = [
-    (:dense, :followed, 160),
-    (:sparse, :overruled, 210),
-    (:sparse, :followed, 220),
-  ]
-  for (storage, verdict, spent) in expected {
-    expect play(edit switcher, (10, 50), [(500, 50)]) == (storage, verdict)
+  expected = [("dense followed", 160), ("sparse overruled", 210), ("sparse followed", 220)]
+  for (words, spent) in expected {
+    expect play(edit switcher, (10, 50), [(500, 50)]) == words
     expect switcher.report().spent() == spent
   }
 
@@ -96,25 +54,25 @@ test "a forecast that keeps being wrong is overruled" {
 }
 
 test "when the forecasts stop, it rejoins the baseline only for cheaper work" {
-  var switcher = allowing(100)
-  expect play(edit switcher, busy, [busy, busy]) == (:dense, :followed)
-  expect play(edit switcher, (50, 50), []) == (:dense, :no_forecast)
-  expect play(edit switcher, (49, 50), []) == (:sparse, :no_forecast)
+  var switcher = new_switcher(allowance: 100)
+  expect play(edit switcher, busy, [busy, busy]) == "dense followed"
+  expect play(edit switcher, (50, 50)) == "dense"
+  expect play(edit switcher, (49, 50)) == "sparse"
   expect totals(switcher.report()) == (249, 189, 189) and switcher.report().overruled == 0
 }
 
 test "a true forecast can cost more than none, unless what's left of it is given again" {
   lull: Round = (49, 50)
-  var once = allowing(1000)
-  expect play(edit once, busy, [lull, heavy]) == (:dense, :followed)
-  expect play(edit once, lull, []) == (:sparse, :no_forecast)
-  expect play(edit once, heavy, []) == (:dense, :no_forecast)
+  var once = new_switcher(allowance: 1000)
+  expect play(edit once, busy, [lull, heavy]) == "dense followed"
+  expect play(edit once, lull) == "sparse"
+  expect play(edit once, heavy) == "dense"
   expect totals(once.report()) == (309, 249, 210)
 
-  var again = allowing(1000)
-  expect play(edit again, busy, [lull, heavy]) == (:dense, :followed)
-  expect play(edit again, lull, [heavy]) == (:dense, :followed)
-  expect play(edit again, heavy, []) == (:dense, :no_forecast)
+  var again = new_switcher(allowance: 1000)
+  expect play(edit again, busy, [lull, heavy]) == "dense followed"
+  expect play(edit again, lull, [heavy]) == "dense followed"
+  expect play(edit again, heavy) == "dense"
   expect totals(again.report()) == (210, 249, 210)
 }
 
@@ -136,45 +94,44 @@ test "a huge price for the way back blocks the way there, even with true forecas
 }
 
 test "a tie between plans goes to the current mode" {
-  var tied = allowing(1000)
-  expect play(edit tied, (100, 50), [(100, 50)]) == (:sparse, :followed)
+  var tied = new_switcher(allowance: 1000)
+  expect play(edit tied, (100, 50), [(100, 50)]) == "sparse followed"
 
-  var tipped = allowing(1000)
-  expect play(edit tipped, (100, 50), [(101, 50)]) == (:dense, :followed)
+  var tipped = new_switcher(allowance: 1000)
+  expect play(edit tipped, (100, 50), [(101, 50)]) == "dense followed"
   expect tipped.report().spent() == 110 and tipped.report().baseline() == 100
 }
 
 test "this round comes before the forecast" {
-  var switcher = allowing(1000)
-  expect play(edit switcher, (50, 50), [(none, 50), (none, 50)]) == (:sparse, :followed)
-  expect play(edit switcher, (none, 50), [(0, 500), (0, 500)]) == (:dense, :followed)
+  var switcher = new_switcher(allowance: 1000)
+  expect play(edit switcher, (50, 50), [(none, 50), (none, 50)]) == "sparse followed"
+  expect play(edit switcher, (none, 50), [(0, 500), (0, 500)]) == "dense followed"
   expect totals(switcher.report()) == (160, 160, 160)
 }
 
 test "a forecast round that no mode can serve is left out" {
-  var with_gap = allowing(100)
-  expect play(edit with_gap, busy, [busy, unservable, busy]) == (:dense, :followed)
+  var with_gap = new_switcher(allowance: 100)
+  expect play(edit with_gap, busy, [busy, unservable, busy]) == "dense followed"
 
-  var with_none_left = allowing(100)
-  expect play(edit with_none_left, busy, [unservable]) == (:sparse, :no_forecast)
+  var with_none_left = new_switcher(allowance: 100)
+  expect play(edit with_none_left, busy, [unservable]) == "sparse"
   expect with_none_left.decide_with_forecast(_ => 5, 0, (_, _) => 5).forecast == :no_forecast
 }
 
 test "the forecast of a refused round isn't asked" {
-  var switcher = allowing(100), calls = 0
+  var switcher = new_switcher(allowance: 100), calls = 0
   expect switcher.decide_with_forecast(_ => none, 2, (_, _) => {
     calls += 1
     5
   }) fails Unservable {}
 
-  expect calls == 0 and switcher.report() == allowing(100).report()
+  expect calls == 0 and switcher.report() == new_switcher(allowance: 100).report()
 }
 
-data NoEstimate {}
 data NoOutlook { index: Int }
 
 test "nor is that of a round whose own costs fail" {
-  var switcher = allowing(100)
+  var switcher = new_switcher(allowance: 100)
   expect switcher.decide_with_forecast(
     storage => if storage is :sparse { 5 } else { fail NoEstimate {} },
     2,
@@ -185,7 +142,7 @@ test "nor is that of a round whose own costs fail" {
 }
 
 test "a forecast's failure passes through, ends the questions and changes nothing" {
-  var switcher = allowing(100), calls = 0
+  var switcher = new_switcher(allowance: 100), calls = 0
   length = each(2, 3, 1 << 56)
   expect switcher.decide_with_forecast(
     storage => cost_in(storage, busy),
@@ -207,7 +164,7 @@ port Questions {
 }
 
 test "each cost is asked once, and this round's come first" {
-  var switcher = allowing(100)
+  var switcher = new_switcher(allowance: 100)
   _ = switcher.decide_with_forecast(
     storage => {
       Questions.ask("now {storage}")

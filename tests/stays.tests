@@ -1,54 +1,9 @@
 // Worked cases of a least stay, through the public calls.
 
-import modeswitch { Conversion, Cost, Report, Stay, Switcher, Total, Unservable }
-
-type Storage = sparse | dense
-
-// A round's cost when sparse, and when dense.
-type Round = (Cost?, Cost?)
-
-const heavy: Round = (200, 50)
-const light: Round = (10, 150)
-const busy: Round = (90, 50)
-
-fn cost_in(storage: Storage, round: Round) -> Cost? {
-  if storage is :sparse { round.0 } else { round.1 }
-}
-
-fn conversion_cost(_from: Storage, to: Storage) -> Cost? {
-  if to is :dense { 60 } else { 40 }
-}
-
-fn staying(least_stay: Stay, allowance: Cost = 1000) -> Switcher<Storage> {
-  Switcher<Storage>.new(Storage.all, :sparse, conversion_cost, allowance, least_stay)
-}
-
-// Describes the decision, as in "dense held overruled" or "sparse (cut short: limit)".
-fn play(edit switcher: Switcher<Storage>, round: Round, forecast: [Round] = []) -> Text {
-  decision = if forecast.is_empty() {
-    switcher.decide(storage => cost_in(storage, round))
-  } else {
-    switcher.decide_with_forecast(
-      storage => cost_in(storage, round),
-      forecast.size,
-      (index, storage) => cost_in(storage, forecast[index]),
-    )
-  }
-
-  var words = "{decision.mode}"
-  if decision.is_held { words.add(" held") }
-  if decision.forecast is not :no_forecast { words.add(" {decision.forecast}") }
-  if decision.cut_short is not :no { words.add(" (cut short: {decision.cut_short})") }
-  words
-}
-
-fn play_all(edit switcher: Switcher<Storage>, rounds: [Round]) -> Text {
-  rounds.map(round => play(edit switcher, round)).join(", ")
-}
-
-// What was spent by the caller, the baseline and the planner.
-fn totals(report: Report) -> (Total, Total, Total) {
-  (report.spent(), report.baseline(), report.hindsight)
+import modeswitch { Conversion, Cost, Report, Switcher, Unservable }
+import ./storage {
+  NoEstimate, Round, Storage, busy, conversion_cost, heavy, light, new_switcher, play, play_all,
+  totals, unservable,
 }
 
 // The stays that were cut short because their mode couldn't serve, and by the limit.
@@ -68,13 +23,13 @@ fn check_rest_of_stay(edit switcher: Switcher<Storage>) {
 }
 
 test "a stay of 3 holds the two rounds after a switch" {
-  var switcher = staying(3)
+  var switcher = new_switcher(allowance: 1000, least_stay: 3)
   expect play(edit switcher, heavy) == "dense"
   check_rest_of_stay(edit switcher)
 }
 
 test "a stay of 2 holds one" {
-  var switcher = staying(2)
+  var switcher = new_switcher(allowance: 1000, least_stay: 2)
   expect play_all(edit switcher, [heavy, light, light, light])
     == "dense, dense held, sparse, sparse"
   expect totals(switcher.report()) == (320, 180, 180) and switcher.report().held == 1
@@ -82,13 +37,17 @@ test "a stay of 2 holds one" {
 
 test "a stay of 1 or 0, or none, changes nothing" {
   unset = Switcher<Storage>.new(Storage.all, :sparse, conversion_cost, 1000)
-  var switcher = each(staying(1), staying(0), unset)
+  var switcher = each(
+    new_switcher(allowance: 1000, least_stay: 1),
+    new_switcher(allowance: 1000, least_stay: 0),
+    unset,
+  )
   expect play_all(edit switcher, [heavy, light, light, light]) == "dense, sparse, sparse, sparse"
   expect totals(switcher.report()) == (180, 180, 180) and switcher.report().held == 0
 }
 
 test "a held switch is forgotten" {
-  var switcher = staying(3)
+  var switcher = new_switcher(allowance: 1000, least_stay: 3)
   expect play_all(edit switcher, [heavy, light, heavy, heavy]) == "dense, dense held, dense, dense"
 
   report = switcher.report()
@@ -96,7 +55,7 @@ test "a held switch is forgotten" {
 }
 
 test "quiet rounds count towards a stay, and each switch starts one" {
-  var switcher = staying(3)
+  var switcher = new_switcher(allowance: 1000, least_stay: 3)
   expect play_all(edit switcher, [heavy, heavy, (50, 50), light, heavy])
     == "dense, dense, dense, sparse, sparse held"
 
@@ -104,19 +63,17 @@ test "quiet rounds count towards a stay, and each switch starts one" {
   expect totals(report) == (460, 370, 370) and report.switches == 2 and report.held == 1
 }
 
-data NoEstimate {}
-
 test "refused and failed rounds don't count towards a stay" {
-  var switcher = staying(3)
+  var switcher = new_switcher(allowance: 1000, least_stay: 3)
   expect play(edit switcher, heavy) == "dense"
-  expect play(edit switcher, (none, none)) fails Unservable {}
+  expect play(edit switcher, unservable) fails Unservable {}
   expect switcher.decide(_ => fail NoEstimate {}) fails NoEstimate {}
   expect switcher.decide_with_forecast(_ => 5, 1, (_, _) => fail NoEstimate {}) fails NoEstimate {}
   check_rest_of_stay(edit switcher)
 }
 
 test "a forecast in a held round counts as overruled" {
-  var switcher = staying(3)
+  var switcher = new_switcher(allowance: 1000, least_stay: 3)
   expect play(edit switcher, busy, [busy, busy]) == "dense followed"
   expect play(edit switcher, busy, [busy]) == "dense followed"
   expect play(edit switcher, light, [light]) == "dense held overruled"
@@ -128,9 +85,9 @@ test "a forecast in a held round counts as overruled" {
 }
 
 test "a forecast with no rounds left is still no forecast in a held round" {
-  var switcher = staying(3)
+  var switcher = new_switcher(allowance: 1000, least_stay: 3)
   expect play(edit switcher, heavy) == "dense"
-  expect play(edit switcher, light, [(none, none)]) == "dense held"
+  expect play(edit switcher, light, [unservable]) == "dense held"
   expect switcher.report().overruled == 0
 }
 
@@ -160,10 +117,10 @@ test "a chain starts one stay" {
 test "nobody is held in a mode that can't serve the round, or only past the limit" {
   round: Round = (10, each(none, some(Cost(1027)), some(Cost(Int.max_value()))))
   cut = if round.1 is none { "(cut short: cannot_serve)" } else { "(cut short: limit)" }
-  var plain = staying(3)
+  var plain = new_switcher(allowance: 1000, least_stay: 3)
   expect play_all(edit plain, [heavy, round, heavy]) == "dense, sparse {cut}, sparse held"
 
-  var forecasting = staying(3)
+  var forecasting = new_switcher(allowance: 1000, least_stay: 3)
   expect play(edit forecasting, heavy) == "dense"
   expect play(edit forecasting, round, [light]) == "sparse followed {cut}"
 }
@@ -176,7 +133,7 @@ test "a stay is cut short once the allowance can't pay for it" {
     (262, "dense, dense held, sparse (cut short: limit)"),
     (263, "dense, dense held, dense held"),
   )
-  var switcher = staying(3, allowance)
+  var switcher = new_switcher(allowance, least_stay: 3)
   expect play_all(edit switcher, [heavy, light, light]) == expected
 }
 
@@ -187,7 +144,7 @@ test "the report counts a stay that the limit cut short, and not one that ran ou
     (124, "dense, dense held, sparse (cut short: limit), sparse", 320, 1, 1),
     (1000, "dense, dense held, dense held, sparse", 460, 2, 0),
   )
-  var switcher = staying(3, allowance)
+  var switcher = new_switcher(allowance, least_stay: 3)
   expect play_all(edit switcher, [heavy, light, light, light]) == expected
 
   report = switcher.report()
@@ -195,7 +152,7 @@ test "the report counts a stay that the limit cut short, and not one that ran ou
 }
 
 test "a long run wears the allowance out, and the report shows it" {
-  var switcher = staying(3)
+  var switcher = new_switcher(allowance: 1000, least_stay: 3)
   for _ in 0..1000 { _ = play_all(edit switcher, [heavy, light, light, light]) }
 
   report = switcher.report()
@@ -205,9 +162,9 @@ test "a long run wears the allowance out, and the report shows it" {
 
 test "a mode that can't serve cuts its stay short, if it has one" {
   (least_stay, cut, count) = each((3, " (cut short: cannot_serve)", 2), (1, "", 0))
-  var switcher = staying(least_stay, 0)
+  var switcher = new_switcher(least_stay: least_stay)
   expect play(edit switcher, heavy) == "dense"
-  expect play(edit switcher, (none, none)) fails Unservable {}
+  expect play(edit switcher, unservable) fails Unservable {}
   expect play_all(edit switcher, [(10, none), (none, 50)]) == "sparse{cut}, dense{cut}"
 
   report = switcher.report()
@@ -215,7 +172,7 @@ test "a mode that can't serve cuts its stay short, if it has one" {
 }
 
 test "a forecast is still followed when its switch cuts a stay short" {
-  var switcher = staying(3, 0)
+  var switcher = new_switcher(least_stay: 3)
   expect play(edit switcher, heavy) == "dense"
   expect play(edit switcher, light, [light]) == "sparse followed (cut short: limit)"
 
