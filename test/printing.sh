@@ -36,6 +36,37 @@ diff - printed <<'END'
 Decision { mode: sparse, work_cost: 10, forecast: followed, is_held: false, cut_short: limit, conversions: [dense to sparse at 40] }
 END
 
+cat > report.stet <<'END'
+import local/modeswitch { Switcher }
+
+type Storage = sparse | dense
+
+fn main() {
+  var switcher = Switcher<Storage>.new(
+    Storage.all,
+    :sparse,
+    (_, to) => if to is :dense { 60 } else { 40 },
+    allowance: 100,
+    least_stay: 3,
+  )
+
+  for (now, length, later) in [(90, 2, 90), (10, 1, 500), (10, 1, 500)] {
+    _ = switcher.decide_with_forecast(
+      storage => if storage is :sparse { now } else { 50 },
+      length,
+      (_, storage) => if storage is :sparse { later } else { 50 },
+    )
+  }
+
+  Console.print("{switcher.report()}")
+}
+END
+
+stet run report.stet > printed
+diff - printed <<'END'
+Report { rounds: 3, switches: 2, spent_on_work: 110, spent_on_switching: 100, hindsight: 110, saved_by_forecasts: -100, overruled: 1, held: 0, cut_short_cannot_serve: 0, cut_short_by_limit: 1 }
+END
+
 # A generic function is checked against its signature alone. So this compiles only if all that the
 # calls return or fail with prints for every mode that prints by itself.
 cat > any_mode.stet <<'END'

@@ -180,3 +180,25 @@ test "a forecast is still followed when its switch cuts a stay short" {
   expect report.spent() == 160 and report.overruled == 0 and report.held == 0
   expect cuts(report) == (0, 1)
 }
+
+test "a round can overrule its forecast and cut a stay short at once" {
+  var switcher = new_switcher(allowance: 100, least_stay: 3)
+  expect play(edit switcher, busy, [busy, busy]) == "dense followed"
+  expect play(edit switcher, (10, 50), [(500, 50)]) == "dense followed"
+  expect play(edit switcher, (10, 50), [(500, 50)]) == "sparse overruled (cut short: limit)"
+
+  report = switcher.report()
+  expect totals(report) == (210, 110, 110)
+  expect report.overruled == 1 and report.held == 0 and cuts(report) == (0, 1)
+}
+
+test "the largest allowance holds the longest stay until its mode can't serve" {
+  var switcher = new_switcher(allowance: Int.max_value(), least_stay: Int.max_value())
+  expect play(edit switcher, heavy) == "dense"
+  for _ in 0..1000 { expect play(edit switcher, light) == "dense held" }
+  expect play(edit switcher, (10, none)) == "sparse (cut short: cannot_serve)"
+
+  report = switcher.report()
+  expect report.spent() == 150_160 and report.baseline() == 10_160
+  expect report.switches == 2 and report.held == 1000 and cuts(report) == (1, 0)
+}
