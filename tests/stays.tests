@@ -125,23 +125,13 @@ test "nobody is held in a mode that can't serve the round, or only past the limi
   expect play(edit forecasting, round, [light]) == "sparse followed {cut}"
 }
 
-test "a stay is cut short once the allowance can't pay for it" {
-  (allowance, expected) = each(
-    (0, "dense, sparse (cut short: limit), sparse"),
-    (123, "dense, sparse (cut short: limit), sparse"),
-    (124, "dense, dense held, sparse (cut short: limit)"),
-    (262, "dense, dense held, sparse (cut short: limit)"),
-    (263, "dense, dense held, dense held"),
-  )
-  var switcher = new_switcher(allowance, least_stay: 3)
-  expect play_all(edit switcher, [heavy, light, light]) == expected
-}
-
-test "the report counts a stay that the limit cut short, and not one that ran out" {
+test "a stay is cut short, and counted as that, only once the allowance can't pay for it" {
   (allowance, expected, spent, held, by_limit) = each(
     (0, "dense, sparse (cut short: limit), sparse, sparse", 180, 0, 1),
     (123, "dense, sparse (cut short: limit), sparse, sparse", 180, 0, 1),
     (124, "dense, dense held, sparse (cut short: limit), sparse", 320, 1, 1),
+    (262, "dense, dense held, sparse (cut short: limit), sparse", 320, 1, 1),
+    (263, "dense, dense held, dense held, sparse", 460, 2, 0),
     (1000, "dense, dense held, dense held, sparse", 460, 2, 0),
   )
   var switcher = new_switcher(allowance, least_stay: 3)
