@@ -23,7 +23,7 @@ test "each forecast cost is asked once, whether or not its round is left out" (
   }
 }
 
-test "so it is in a held round" {
+test "each forecast cost is asked once in a held round" {
   var switcher = Switcher<Int>.new([0, 1], 0, (_, _) => 5, allowance: 1000, least_stay: 2)
   _ = switcher.decide(mode => if mode == 1 { 0 } else { none })
 

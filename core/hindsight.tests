@@ -33,7 +33,10 @@ fn best_by_search(routes: Routes, from: Size, rounds: [List<Cost?>]) -> Total {
   totals.min() else panic("some mode can serve the round")
 }
 
-test "the figure is the least of all plans" (prices: [[Small; 3]; 3], drawn: [[Small?; 3]; 6]) {
+test "the hindsight figure is the least of all plans" (
+  prices: [[Small; 3]; 3],
+  drawn: [[Small?; 3]; 6],
+) {
   routes = Routes.new(prices.map(row => row.map(price => some(Cost(price)))))
   var hindsight = Hindsight.new(routes, 1), rounds = List<List<Cost?>>()
   for costs in drawn.filter(costs => costs.any(cost => cost is not none)) {

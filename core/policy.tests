@@ -9,7 +9,7 @@ fn uniform(mode_count: Size, price: Cost, start: Size) -> Policy {
 
 fn Policy.paid(self) -> Total { @spent_on_work + @spent_on_switching }
 
-test "it moves once staying has cost more than going there and back" {
+test "the policy moves once staying has cost more than going there and back" {
   (there, back) = each((5, 5), (9, 1), (1, 9), (10, 0), (0, 10))
   var policy = two_modes(there, back)
   for _ in 0..10 { expect policy.play([1, 0])?.mode == 0 }
@@ -28,7 +28,7 @@ test "work that keeps changing sides causes no thrashing" {
   expect policy.switches == 0 and policy.paid() == policy.hindsight.best()
 }
 
-test "it leaves a mode that can't serve the round, whatever that costs" {
+test "the policy leaves a mode that can't serve the round, whatever that costs" {
   most = Int.max_value()
   var policy = two_modes(most, most)
   expect policy.play([none, most])?.mode == 1
@@ -43,7 +43,7 @@ test "a round that no mode can serve isn't counted" {
   expect policy.hindsight.routes == two_modes(5, 5).hindsight.routes
 }
 
-test "it stays in a tie, even if switching is free" {
+test "the policy stays in a tie, even if switching is free" {
   start = each(0..3)
   var policy = uniform(3, 0, start)
   expect policy.play([7, 7, 7]) == Move { chain: [], mode: start, work_cost: 7 }
@@ -73,7 +73,7 @@ test "an adversary can't push the spending past 2n - 1 times the planner's" {
 }
 
 // Each level of cache costs 10 to build from the one below, and nothing to drop.
-test "nor past the wider bound, when every switch is free one way" {
+test "an adversary can't push the spending past its bound when every switch is free one way" {
   levels = each(2..=6)
   prices =
     List.filled_by(levels, from => List<Cost?>.filled_by(levels, to => 10 * max(to - from, 0)))

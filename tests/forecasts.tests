@@ -53,7 +53,7 @@ test "a forecast that keeps being wrong is overruled" {
   expect totals(report) == (220, 120, 120) and report.switches == 2 and report.overruled == 1
 }
 
-test "when the forecasts stop, it rejoins the baseline only for cheaper work" {
+test "when the forecasts stop, the switcher rejoins the baseline only for cheaper work" {
   var switcher = new_switcher(allowance: 100)
   expect play(edit switcher, busy, [busy, busy]) == "dense followed"
   expect play(edit switcher, (50, 50)) == "dense"
@@ -130,7 +130,7 @@ test "the forecast of a refused round isn't asked" {
 
 data NoOutlook { index: Int }
 
-test "nor is that of a round whose own costs fail" {
+test "the forecast of a round whose own costs fail isn't asked" {
   var switcher = new_switcher(allowance: 100)
   expect switcher.decide_with_forecast(
     storage => if storage is :sparse { 5 } else { fail NoEstimate {} },
@@ -205,7 +205,7 @@ test "true forecasts of a daily cycle come close to the planner" {
   expect report.switches == 28 and report.overruled == 0
 }
 
-test "wrong ones stay within the limit" {
+test "wrong forecasts of a daily cycle stay within the limit" {
   report = ten_days(1)
   expect totals(report) == (21_840, 19_680, 11_100)
   expect report.switches == 25 and report.overruled == 1

@@ -326,11 +326,11 @@ test "a long run keeps every rule" (
   check_run(seed, count, is_symmetric, each(Scale.all), usual)
 }
 
-test "so does a run with dozens of modes" {
+test "a run with dozens of modes keeps every rule" {
   check_run(1, each(8, 17, 65), false, each(Scale.all), each(Workload.hostile, :patchy))
 }
 
-test "so does a run with wrong forecasts" (
+test "a run with wrong forecasts keeps every rule" (
   seed: u64,
   count: ModeCount,
   is_symmetric: Bool,
@@ -339,7 +339,7 @@ test "so does a run with wrong forecasts" (
   check_run(seed, count, is_symmetric, each(Scale.all), usual, has_forecasts: true)
 }
 
-test "so does one with wrong forecasts for many modes" {
+test "a run with wrong forecasts for many modes keeps every rule" {
   check_run(
     1,
     each(8, 17),
@@ -352,7 +352,7 @@ test "so does one with wrong forecasts for many modes" {
 
 type ShortStay = Int where 0 <= it <= 8
 
-test "so does a run with a least stay" (
+test "a run with a least stay keeps every rule" (
   seed: u64,
   count: ModeCount,
   is_symmetric: Bool,
@@ -363,7 +363,7 @@ test "so does a run with a least stay" (
   check_run(seed, count, is_symmetric, each(Scale.all), usual, has_forecasts, least_stay)
 }
 
-test "so does one whose stays never end" {
+test "a run whose stays never end keeps every rule" {
   check_run(1, 8, false, each(Scale.all), each(Workload.all), each(false, true), Int.max_value())
 }
 

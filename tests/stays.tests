@@ -28,7 +28,7 @@ test "a stay of 3 holds the two rounds after a switch" {
   check_rest_of_stay(edit switcher)
 }
 
-test "a stay of 2 holds one" {
+test "a stay of 2 holds the one round after a switch" {
   var switcher = new_switcher(allowance: 1000, least_stay: 2)
   expect play_all(edit switcher, [heavy, light, light, light])
     == "dense, dense held, sparse, sparse"
