@@ -1,4 +1,5 @@
-// Checks the rules in NOTES.md from outside, against a model that shares no code with the package.
+// Checks the rules in README.md and NOTES.md from outside, against a model that shares no code with
+// the package.
 
 import modeswitch { Cost, CutShort, Decision, Report, Stay, Switcher, Total, Verdict }
 import random
@@ -74,6 +75,8 @@ fn Model.advance(edit self, round: [Cost?]) {
   @plans = List.filled_by(round.size, mode => @cheapest_way_into(mode) + or_impossible(round[mode]))
 }
 
+fn Model.paid(self) -> Total { @paid_for_work + @paid_for_switching }
+
 fn Model.limit(self) -> Total { @baseline_paid * 11 / 10 + @allowance }
 
 // Plans forward from each mode in turn, where the package works backward from the end.
@@ -98,8 +101,7 @@ fn Model.expected(self, round: [Cost?], forecast: [List<Cost?>]) -> (Int, Verdic
   if kept.is_empty() { return (otherwise, :no_forecast) }
 
   proposal = @proposal(round, kept)
-  needed = @paid_for_work
-    + @paid_for_switching
+  needed = @paid()
     + @distance[@mode][proposal]
     + or_impossible(round[proposal])
     + @distance[proposal][@baseline_mode]
@@ -112,54 +114,74 @@ fn Model.is_in_stay(self) -> Bool {
 
 // A mode that can't serve the round costs `impossible`, which is past any limit.
 fn Model.must_remain(self, round: [Cost?]) -> Bool {
-  needed = @paid_for_work
-    + @paid_for_switching
-    + or_impossible(round[@mode])
-    + @distance[@mode][@baseline_mode]
+  needed = @paid() + or_impossible(round[@mode]) + @distance[@mode][@baseline_mode]
   @is_in_stay() and needed <= @limit()
 }
 
-// Does as the decision says, and checks each step.
-fn Model.obey(edit self, round: [Cost?], forecast: [List<Cost?>], decision: Decision<Int>) {
+// Checks a round's decision, and then does as it says.
+fn Model.play(edit self, round: [Cost?], forecast: [List<Cost?>], decision: Decision<Int>) {
   @advance(round)
+  @check_choice(round, forecast, decision)
+  @check_work(round, decision)
+  @check_conversions(decision)
+  @check_cut(round, decision)
+  @obey(decision)
+}
+
+// The mode and the verdict are those that the forecast and the stay call for.
+fn Model.check_choice(self, round: [Cost?], forecast: [List<Cost?>], decision: Decision<Int>) {
   (wanted, verdict) = @expected(round, forecast)
   expect decision.is_held == (wanted != @mode and @must_remain(round))
   if decision.is_held {
     expect decision.mode == @mode and decision.conversions.is_empty()
     expect decision.forecast == if verdict is :no_forecast { verdict } else { :overruled }
-    @held += 1
   } else {
     expect (decision.mode, decision.forecast) == (wanted, verdict)
   }
+}
 
+// The mode can serve the round, and any switch makes the work cheaper.
+fn Model.check_work(self, round: [Cost?], decision: Decision<Int>) {
   expect round[decision.mode] == decision.work_cost
   expect decision.mode == @mode or decision.work_cost < or_impossible(round[@mode])
-  expect decision.conversions.sum(step => Total(step.cost)) == @distance[@mode][decision.mode]
   if round.all(cost => cost == round[0]) { expect decision.conversions.is_empty() }
+}
 
+// The conversions lead to the decision's mode at their real prices, and no chain is cheaper.
+fn Model.check_conversions(self, decision: Decision<Int>) {
+  var reached = @mode
+  for step in decision.conversions {
+    expect step.from == reached and @prices[reached][step.to] == step.cost
+    reached = step.to
+  }
+
+  expect reached == decision.mode
+  expect decision.conversions.sum(step => Total(step.cost)) == @distance[@mode][decision.mode]
+}
+
+// A stay is said to be cut short just if there's a switch during it, and for the true reason.
+fn Model.check_cut(self, round: [Cost?], decision: Decision<Int>) {
   if decision.mode != @mode and @is_in_stay() {
-    reason: CutShort = if round[@mode] is none { :cannot_serve } else { :limit }
-    expect decision.cut_short == reason
-    @cuts.push(reason)
+    expect decision.cut_short == if round[@mode] is none { :cannot_serve } else { :limit }
   } else {
     expect decision.cut_short == :no
   }
+}
 
+// Moves and pays as the decision says.
+fn Model.obey(edit self, decision: Decision<Int>) {
   if decision.mode != @mode {
     @switches += 1
     @switched_at = @rounds
   }
 
-  for step in decision.conversions {
-    expect step.from == @mode and @prices[@mode][step.to] == step.cost
-    @paid_for_switching += step.cost
-    @mode = step.to
-  }
-
-  expect @mode == decision.mode
+  @mode = decision.mode
   @rounds += 1
   @paid_for_work += decision.work_cost
+  for step in decision.conversions { @paid_for_switching += step.cost }
   if decision.forecast is :overruled { @overruled += 1 }
+  if decision.is_held { @held += 1 }
+  if decision.cut_short is not :no { @cuts.push(decision.cut_short) }
 }
 
 fn Model.report(self) -> Report {
@@ -169,11 +191,24 @@ fn Model.report(self) -> Report {
     spent_on_work: @paid_for_work,
     spent_on_switching: @paid_for_switching,
     hindsight: @plans.min() else panic("there's a mode"),
-    saved_by_forecasts: @baseline_paid - @paid_for_work - @paid_for_switching,
+    saved_by_forecasts: @baseline_paid - @paid(),
     overruled: @overruled,
     held: @held,
     cut_short_cannot_serve: @cuts.count(reason => reason is :cannot_serve),
     cut_short_by_limit: @cuts.count(reason => reason is :limit),
+  }
+}
+
+// The report is the model's, and so are the figures that are worked out from it.
+fn Model.check_report(self, report: Report) {
+  expect report == @report()
+  expect report.spent() == @paid() and report.baseline() == @baseline_paid
+  expect report.hindsight + report.regret() == report.spent()
+  if report.ratio() is some(ratio) {
+    spent = F64(report.spent())
+    expect (ratio * F64(report.hindsight) - spent).abs() <= 2.0 * F64.epsilon() * spent
+  } else {
+    expect report.hindsight == 0
   }
 }
 
@@ -254,15 +289,20 @@ fn ask(edit switcher: Switcher<Int>, round: [Cost?], forecast: [List<Cost?>]) ->
   )
 }
 
-fn check_run(
-  seed: u64,
-  count: Size,
-  is_symmetric: Bool,
+// What to draw for a run.
+type Run {
+  seed: u64 = 1,
+  mode_count: Size,
+  is_symmetric: Bool = false,
   scale: Scale,
+  // The workload of most rounds. The rest have any.
   usual: Workload,
   has_forecasts: Bool = false,
   least_stay: Stay = 0,
-) {
+}
+
+fn check_run(run: Run) {
+  Run { seed, mode_count: count, is_symmetric, scale, usual, has_forecasts, least_stay } = run
   var rng = random.new(seed)
   prices = random_prices(edit rng, count, is_symmetric, scale)
   start = rng.below(count)
@@ -289,24 +329,15 @@ fn check_run(
       []
     }
 
-    if round.all(cost => cost is none) {
+    if servers(round).is_empty() {
       expect ask(edit switcher, round, forecast) fails modeswitch.Unservable {}
     } else {
-      model.obey(round, forecast, ask(edit switcher, round, forecast))
+      model.play(round, forecast, ask(edit switcher, round, forecast))
     }
 
     report = switcher.report()
-    expect switcher.mode() == model.mode and report == model.report()
-    expect report.spent() == model.paid_for_work + model.paid_for_switching
-    expect report.hindsight + report.regret() == report.spent()
-    if report.ratio() is some(ratio) {
-      spent = F64(report.spent())
-      expect (ratio * F64(report.hindsight) - spent).abs() <= 2.0 * F64.epsilon() * spent
-    } else {
-      expect report.hindsight == 0
-    }
-
-    expect report.baseline() == model.baseline_paid
+    model.check_report(report)
+    expect switcher.mode() == model.mode
     expect report.hindsight <= report.baseline() <= factor * (report.hindsight + dearest_switch)
     expect report.hindsight <= report.spent() <= model.limit()
     if not has_forecasts and least_stay <= 1 {
@@ -319,52 +350,75 @@ type ModeCount = Int where 1 <= it <= 6
 
 test "a long run keeps every rule" (
   seed: u64,
-  count: ModeCount,
+  mode_count: ModeCount,
   is_symmetric: Bool,
   usual: Workload,
 ) {
-  check_run(seed, count, is_symmetric, each(Scale.all), usual)
+  check_run(Run { seed, mode_count, is_symmetric, scale: each(Scale.all), usual })
 }
 
 test "a run with dozens of modes keeps every rule" {
-  check_run(1, each(8, 17, 65), false, each(Scale.all), each(Workload.hostile, :patchy))
+  check_run(Run {
+    mode_count: each(8, 17, 65),
+    scale: each(Scale.all),
+    usual: each(Workload.hostile, :patchy),
+  })
 }
 
 test "a run with wrong forecasts keeps every rule" (
   seed: u64,
-  count: ModeCount,
+  mode_count: ModeCount,
   is_symmetric: Bool,
   usual: Workload,
 ) {
-  check_run(seed, count, is_symmetric, each(Scale.all), usual, has_forecasts: true)
+  check_run(Run {
+    seed,
+    mode_count,
+    is_symmetric,
+    scale: each(Scale.all),
+    usual,
+    has_forecasts: true,
+  })
 }
 
 test "a run with wrong forecasts for many modes keeps every rule" {
-  check_run(
-    1,
-    each(8, 17),
-    false,
-    each(Scale.all),
-    each(Workload.hostile, :patchy),
+  check_run(Run {
+    mode_count: each(8, 17),
+    scale: each(Scale.all),
+    usual: each(Workload.hostile, :patchy),
     has_forecasts: true,
-  )
+  })
 }
 
 type ShortStay = Int where 0 <= it <= 8
 
 test "a run with a least stay keeps every rule" (
   seed: u64,
-  count: ModeCount,
+  mode_count: ModeCount,
   is_symmetric: Bool,
   usual: Workload,
   has_forecasts: Bool,
   least_stay: ShortStay,
 ) {
-  check_run(seed, count, is_symmetric, each(Scale.all), usual, has_forecasts, least_stay)
+  check_run(Run {
+    seed,
+    mode_count,
+    is_symmetric,
+    scale: each(Scale.all),
+    usual,
+    has_forecasts,
+    least_stay,
+  })
 }
 
 test "a run whose stays never end keeps every rule" {
-  check_run(1, 8, false, each(Scale.all), each(Workload.all), each(false, true), Int.max_value())
+  check_run(Run {
+    mode_count: 8,
+    scale: each(Scale.all),
+    usual: each(Workload.all),
+    has_forecasts: each(false, true),
+    least_stay: Int.max_value(),
+  })
 }
 
 // With only four names, a drawn list often repeats one, or leaves out the start.
