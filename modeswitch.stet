@@ -409,7 +409,7 @@ pub fn Switcher.report(self) -> Report {
     spent_on_work: account.spent_on_work,
     spent_on_switching: account.spent_on_switching,
     hindsight: @follower.baseline.hindsight.best(),
-    saved_by_forecasts: account.saved,
+    saved_by_forecasts: @follower.saved(),
     overruled: account.overruled,
     held: account.held,
     cut_short_cannot_serve: account.cut_short_cannot_serve,

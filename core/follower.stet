@@ -43,7 +43,6 @@ pub type Follower {
   }
   // A longer one needs the program's own account.
   claim if @least_stay > 1 { @own is not none }
-  claim if @own is some(own) { own.total() + own.saved == total_of(@baseline) }
   // The planner could have done what the program did, so it never looks worse.
   claim if @own is some(own) { @baseline.hindsight.ending_in[own.mode] <= own.total() }
   // The program could rejoin the baseline now, and still be within the limit.
@@ -51,6 +50,8 @@ pub type Follower {
     own.total() + @baseline.hindsight.routes.cost(own.mode, @baseline.mode)
       <= limit_for(@baseline, @allowance)
   }
+  // The limit fits in a Total, so the two accounts can be compared without overflow.
+  claim if @own is not none { limit_for(@baseline, @allowance) < 1 << 127 }
 
 // Where the program is, and what it has been told to pay.
 pub data Account {
@@ -58,8 +59,6 @@ pub data Account {
   switches: Int,
   spent_on_work: Total,
   spent_on_switching: Total,
-  // How much less has been spent than by the baseline. It's negative if more has.
-  saved: Total = 0,
   overruled: Int = 0,
   held: Int = 0,
   cut_short_cannot_serve: Int = 0,
@@ -67,6 +66,9 @@ pub data Account {
   // How many of the coming rounds are in the last switch's stay.
   stay_left: Stay = 0,
 }
+
+// Where a round would go if there were no stay, and what that makes of its forecast.
+data Choice { mode: Size, verdict: Verdict }
 
 // What to do in a round, and why.
 pub data Ruling {
@@ -102,6 +104,11 @@ pub fn Follower.account(self) -> Account {
   }
 }
 
+// How much less has been spent than by the baseline. It's negative if more has.
+pub fn Follower.saved(self) -> Total {
+  if @own is some(own) { @baseline.spent() - own.spent() } else { 0 }
+}
+
 // Plays a round. The forecast may be empty, and some mode has to be able to serve each of its
 // rounds. If no mode can serve the real one, returns none and changes nothing.
 //
@@ -128,74 +135,107 @@ fn Follower.play_on_own_account(edit self, round: [Cost?], forecast: [List<Cost?
   account = @account()
   baseline_move = try @baseline.play(round)
   routes = @baseline.hindsight.routes
-  spent = account.spent_on_work + account.spent_on_switching
+  limit = @baseline.spent() + @baseline.spent() / 10 + @allowance
+  otherwise = fallback(account.mode, round, baseline_move)
 
-  var mode = fallback(account.mode, round, baseline_move), verdict = Verdict.no_forecast
-  if not forecast.is_empty() {
-    proposal = propose(@baseline, account.mode, round, forecast)
-    price = routes.cost(account.mode, proposal) + work_in(proposal, round)
-    verdict = if spent + price <= budget(@baseline, @allowance, proposal) {
-      :followed
-    } else {
-      :overruled
-    }
+  // The steps can't take `self`, whose claims don't hold until its account has caught up. They're
+  // inline, since a round with a stay is a little slower if they aren't.
+  wanted = judge_forecast(@baseline, limit, account, round, forecast, otherwise)
+  ruling = apply_stay(@baseline, limit, account, round, wanted)
+  @own = account.after(ruling, routes.cost(account.mode, ruling.move.mode), @least_stay)
 
-    if verdict is :followed { mode = proposal }
-  }
-
-  is_early = mode != account.mode and account.stay_left > 0
-  cut_short: CutShort = if is_early {
-    reason_to_cut_short(spent, round[account.mode], budget(@baseline, @allowance, account.mode))
-  } else {
-    :no
-  }
-
-  is_held = is_early and cut_short is :no
-  if is_held {
-    mode = account.mode
-    if verdict is :followed { verdict = :overruled }
-  }
-
-  work_cost = work_in(mode, round)
-  switch_cost = routes.cost(account.mode, mode)
-  stay = if mode == account.mode { account.stay_left } else { @least_stay }
+  spec mode = ruling.move.mode
   proof no_detour_is_cheaper(routes, account.mode, past.mode, @baseline.mode)
   prove past.hindsight.score(round, mode, mode) is some(score)
     and @baseline.hindsight.ending_in[mode] <= score
-  prove past.hindsight.ending_in[mode] <= spent + switch_cost
-  @own = Account {
-    mode,
-    switches: account.switches + if mode == account.mode { 0 } else { 1 },
-    spent_on_work: account.spent_on_work + work_cost,
-    spent_on_switching: account.spent_on_switching + switch_cost,
-    saved: @baseline.spent() - (spent + switch_cost + work_cost),
-    overruled: account.overruled + if verdict is :overruled { 1 } else { 0 },
-    held: account.held + if is_held { 1 } else { 0 },
-    cut_short_cannot_serve: account.cut_short_cannot_serve
+  prove past.hindsight.ending_in[mode] <= account.total() + routes.cost(account.mode, mode)
+  ruling
+}
+
+// Chooses the forecast's proposal if there's one that can be afforded, or else `otherwise`.
+inline fn judge_forecast(
+  baseline: Policy,
+  limit: Total,
+  account: Account,
+  round: [Cost?],
+  forecast: [List<Cost?>],
+  otherwise: Size,
+) -> Choice {
+  if forecast.is_empty() { return Choice { mode: otherwise, verdict: :no_forecast } }
+
+  proposal = propose(baseline, account.mode, round, forecast)
+  if can_afford(baseline, limit, account, round, proposal) {
+    Choice { mode: proposal, verdict: :followed }
+  } else {
+    Choice { mode: otherwise, verdict: :overruled }
+  }
+}
+
+// A switch during a stay is held if that can be afforded, and otherwise cuts the stay short.
+inline fn apply_stay(
+  baseline: Policy,
+  limit: Total,
+  account: Account,
+  round: [Cost?],
+  wanted: Choice,
+) -> Ruling {
+  routes = baseline.hindsight.routes
+  is_early = wanted.mode != account.mode and account.stay_left > 0
+  if is_early and can_afford(baseline, limit, account, round, account.mode) {
+    return Ruling {
+      move: Move { chain: [], mode: account.mode, work_cost: work_in(account.mode, round) },
+      verdict: if wanted.verdict is :no_forecast { :no_forecast } else { :overruled },
+      is_held: true,
+    }
+  }
+
+  Choice { mode, verdict } = wanted
+  Ruling {
+    move: Move { chain: routes.chain(account.mode, mode), mode, work_cost: work_in(mode, round) },
+    verdict,
+    cut_short: if is_early { reason_to_cut_short(round[account.mode]) } else { :no },
+  }
+}
+
+// Why a round can't be held, given its cost in the current mode.
+fn reason_to_cut_short(work_cost: Cost?) -> CutShort {
+  if work_cost is none { :cannot_serve } else { :limit }
+}
+
+// The account once a ruling has been carried out.
+inline fn Account.after(self, ruling: Ruling, switch_cost: Total, least_stay: Stay) -> Account {
+  Ruling { move, verdict, is_held, cut_short } = ruling
+  is_switch = move.mode != @mode
+  stay = if is_switch { least_stay } else { @stay_left }
+  Account {
+    mode: move.mode,
+    switches: @switches + if is_switch { 1 } else { 0 },
+    spent_on_work: @spent_on_work + move.work_cost,
+    spent_on_switching: @spent_on_switching + switch_cost,
+    overruled: @overruled + if verdict is :overruled { 1 } else { 0 },
+    held: @held + if is_held { 1 } else { 0 },
+    cut_short_cannot_serve: @cut_short_cannot_serve
       + if cut_short is :cannot_serve { 1 } else { 0 },
-    cut_short_by_limit: account.cut_short_by_limit + if cut_short is :limit { 1 } else { 0 },
+    cut_short_by_limit: @cut_short_by_limit + if cut_short is :limit { 1 } else { 0 },
     stay_left: if stay > 0 { stay - 1 } else { 0 },
   }
-
-  Ruling {
-    move: Move { chain: routes.chain(account.mode, mode), mode, work_cost },
-    verdict,
-    is_held,
-    cut_short,
-  }
 }
 
-// A stay gives way if its mode can't serve the round, or can't do so within its budget.
-fn reason_to_cut_short(spent: Total, work_cost: Cost?, most: Total) -> CutShort {
-  staying = work_cost else return :cannot_serve
-  if spent + staying <= most { :no } else { :limit }
-}
+fn Account.spent(self) -> Total { @spent_on_work + @spent_on_switching }
 
-// The most that a program in `mode` may have spent. It's the limit, less the switch to the
-// baseline's mode. With that kept back, falling in behind the baseline can never pass the limit.
-fn budget(baseline: Policy, allowance: Cost, mode: Size) -> Total {
-  limit = baseline.spent() + baseline.spent() / 10 + allowance
-  limit - baseline.hindsight.routes.cost(mode, baseline.mode)
+// Whether `mode` can serve the round, and leave enough of the limit for a switch to the baseline's
+// mode. With that kept back, falling in behind the baseline can never pass the limit.
+inline fn can_afford(
+  baseline: Policy,
+  limit: Total,
+  account: Account,
+  round: [Cost?],
+  mode: Size,
+) -> Bool {
+  routes = baseline.hindsight.routes
+  work_cost = round[mode] else return false
+  account.spent() + routes.cost(account.mode, mode) + work_cost
+    <= limit - routes.cost(mode, baseline.mode)
 }
 
 // Where to go when there's no forecast to follow.

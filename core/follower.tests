@@ -7,7 +7,7 @@ fn Follower.outcome(edit self, round: [Cost?], forecast: [List<Cost?>]) -> (Size
   (ruling.move.mode, ruling.verdict)
 }
 
-fn Follower.paid(self) -> Total { @account().spent_on_work + @account().spent_on_switching }
+fn Follower.paid(self) -> Total { @account().spent() }
 
 test "with no allowance, a tenth of the baseline's spending pays for a risk, rounded down" {
   // The proposal needs 60 more than the baseline, which will have spent 599 or 600.
@@ -21,7 +21,7 @@ test "what earlier forecasts saved can be risked on a later one" {
   var follower = two_modes(51)
   expect follower.outcome([90, 50], [[90, 50], [90, 50]]) == (1, :followed)
   for _ in 0..2 { _ = follower.play([90, 50], []) }
-  expect follower.account().saved == 80
+  expect follower.saved() == 80
 
   // This needs 99 more than the baseline, of which the tenth and the allowance cover just 80.
   expect follower.outcome([0, 1], [[0, none]]) == (0, :followed)
