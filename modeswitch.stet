@@ -7,11 +7,11 @@ pub module
 
 import ./core/costs
 import ./core/follower { Follower, Ruling, is_cut_explained, is_ruled }
-import ./core/forecast { are_rounds }
 import ./core/policy {
   is_best_of_first, is_every_switch_within, is_round_played, is_skew_at_most, spending_is_bounded,
   spending_is_bounded_by_skew,
 }
+import ./core/rounds { are_rounds, has_server, is_servable }
 import ./core/routes {
   Chain, Link, Routes, can_reach, is_chain, is_connected, no_chain_is_cheaper, price_of,
 }
@@ -184,8 +184,8 @@ pub fn Switcher.decide<Mode: Owned + Copy + Equal, E>(
   spec costs = before.modes.map(mode => work_cost(mode) catch _ { none })
 
   // A round is accepted if any mode can serve it, and one that isn't accepted changes nothing.
-  claim succeeds == (is_answered and costs.any(cost => cost is not none))
-  claim if fails Unservable(_) { is_answered and costs.all(cost => cost is none) }
+  claim succeeds == (is_answered and is_servable(costs))
+  claim if fails Unservable(_) { is_answered and not is_servable(costs) }
   claim if fails { identical(self, before) }
 
   // The chosen mode can serve the round, at the cost that the caller gave for it.
@@ -265,8 +265,8 @@ pub fn Switcher.decide_with_forecast<Mode: Owned + Copy + Equal, E>(
   spec costs = before.modes.map(mode => work_cost(mode) catch _ { none })
 
   // Only by failing can a forecast stop a round from being decided.
-  claim succeeds == (is_answered and costs.any(cost => cost is not none) and is_forecast_answered)
-  claim if fails Unservable(_) { is_answered and costs.all(cost => cost is none) }
+  claim succeeds == (is_answered and is_servable(costs) and is_forecast_answered)
+  claim if fails Unservable(_) { is_answered and not is_servable(costs) }
   claim if fails { identical(self, before) }
   claim if succeeds { @is_harmless(before, costs, result) }
   claim if succeeds {
@@ -277,7 +277,7 @@ pub fn Switcher.decide_with_forecast<Mode: Owned + Copy + Equal, E>(
   claim terminates
 
   round = @modes.map(mode => work_cost(mode))
-  if not is_servable(round) { fail Unservable {} }
+  if not has_server(round) { fail Unservable {} }
 
   var forecast = List<List<Cost?>>()
   for index in 0..length {
@@ -288,20 +288,18 @@ pub fn Switcher.decide_with_forecast<Mode: Owned + Copy + Equal, E>(
     }
 
     expected = @modes.map(mode => forecast_cost(index, mode))
-    if is_servable(expected) { forecast.push(expected) }
+    if has_server(expected) { forecast.push(expected) }
   }
 
   @play(round, forecast)
 }
-
-fn is_servable(round: [Cost?]) -> Bool { round.any(cost => cost is not none) }
 
 inline fn Switcher.play(edit self, round: [Cost?], forecast: [List<Cost?>]) -> Decision<Mode>
     fails Unservable {
   spec before = old self
 
   proved require round.size == @modes.size and are_rounds(round.size, forecast)
-  claim succeeds == round.any(cost => cost is not none)
+  claim succeeds == is_servable(round)
   claim if fails { identical(self, before) }
   claim if succeeds { @is_harmless(before, round, result) }
   claim if succeeds { @is_decided(before, round, forecast, result) }
@@ -462,7 +460,7 @@ spec fn forecast_table<Mode: Owned + Copy + Equal, E>(
   if length == 0 { return [] }
   earlier = forecast_table(modes, length - 1, forecast_cost)
   last = modes.map(mode => forecast_cost(length - 1, mode) catch _ { none })
-  if last.all(cost => cost is none) { earlier } else { earlier + [last] }
+  if is_servable(last) { earlier + [last] } else { earlier }
 }
 
 // A mode's place in the list. One that isn't listed gets a number that no conversion has.

@@ -2,8 +2,9 @@
 // After a switch it stays put for a while, if it can afford that too.
 
 import ./costs { Cost, Total }
-import ./forecast { are_rounds, is_proposal, propose }
+import ./forecast { is_proposal, propose }
 import ./policy { Move, Policy, is_round_played, price_now }
+import ./rounds { are_rounds, is_servable }
 import ./routes { Routes, is_chain, no_detour_is_cheaper, price_of }
 
 pub type Verdict = followed | overruled | no_forecast
@@ -116,7 +117,7 @@ pub fn Follower.saved(self) -> Total {
 // baseline.
 pub inline fn Follower.play(edit self, round: [Cost?], forecast: [List<Cost?>]) -> Ruling? {
   proved require round.size == @mode_count() and are_rounds(round.size, forecast)
-  claim (result is none) == round.all(cost => cost is none)
+  claim (result is not none) == is_servable(round)
   claim if result is none { identical(self, old self) }
   claim if result is some(ruling) { is_played(old self, round, forecast, ruling, self) }
 
@@ -127,7 +128,7 @@ pub inline fn Follower.play(edit self, round: [Cost?], forecast: [List<Cost?>]) 
 fn Follower.play_on_own_account(edit self, round: [Cost?], forecast: [List<Cost?>]) -> Ruling? {
   proved require round.size == @mode_count() and are_rounds(round.size, forecast)
   proved require @own is not none or not forecast.is_empty()
-  claim (result is none) == round.all(cost => cost is none)
+  claim (result is not none) == is_servable(round)
   claim if result is none { identical(self, old self) }
   claim if result is some(ruling) { is_played(old self, round, forecast, ruling, self) }
 

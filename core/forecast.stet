@@ -3,6 +3,7 @@
 import ./costs { Cost, Total }
 import ./hindsight { Plan }
 import ./policy { Candidate, Policy, is_round_played, price_now }
+import ./rounds { are_rounds, is_round }
 import ./routes { Routes, no_detour_is_cheaper }
 
 // `baseline` has played `round`, and `forecast` is the rounds that should follow it. Every plan has
@@ -86,15 +87,6 @@ fn best_step(routes: Routes, from: Size, round: [Cost?], onward: [Total]) -> Can
 }
 
 // The rest of this file is for the claims, and is never compiled.
-
-// Whether a round has a cost or none for each of `count` modes, and some mode can serve it.
-pub spec fn is_round(count: Int, round: [Cost?]) -> Bool {
-  round.size == count and round.any(cost => cost is not none)
-}
-
-pub spec fn are_rounds(count: Int, rounds: [List<Cost?>]) -> Bool {
-  every round in rounds { is_round(count, round) }
-}
 
 pub spec fn is_proposal(
   baseline: Policy,

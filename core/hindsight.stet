@@ -1,6 +1,7 @@
 // What the rounds so far would have cost a planner who knew them all in advance.
 
 import ./costs { Cost, Total }
+import ./rounds { has_server }
 import ./routes { Routes, no_detour_is_cheaper }
 
 pub type Hindsight {
@@ -38,7 +39,7 @@ pub fn Hindsight.new(take routes: Routes, start: Size) -> Hindsight {
 
 // Adds a round, given its cost in each mode that can serve it.
 pub fn Hindsight.record(edit self, round: [Cost?]) {
-  require round.size == @routes.mode_count(), round.any(cost => cost is not none)
+  require round.size == @routes.mode_count(), has_server(round)
   claim @seen == old @seen + [round] and @start == old @start and identical(@routes, old @routes)
   claim every end, total in @ending_in { (old self).is_least_after(round, end, total) }
   claim every end, total in @ending_in { total >= (old @ending_in)[end] }

@@ -2,6 +2,7 @@
 
 import ./costs { Cost, Total }
 import ./hindsight { Hindsight }
+import ./rounds { is_servable }
 import ./routes { Link, Routes, is_chain, price_of }
 import ./walks { cost_backward, cost_forward, is_walk, walk_is_bounded, way_round_backward }
 
@@ -60,7 +61,7 @@ pub fn Policy.play(edit self, round: [Cost?]) -> Move? {
   require round.size == @hindsight.routes.mode_count()
 
   // A round is refused only if no mode can serve it, and otherwise goes to one that can.
-  claim (result is none) == round.all(cost => cost is none)
+  claim (result is not none) == is_servable(round)
   claim if result is none { identical(self, old self) }
   claim if result is some(move) { move.mode == @mode and round[@mode] == move.work_cost }
 
@@ -126,7 +127,7 @@ pub fn Policy.play(edit self, round: [Cost?]) -> Move? {
 // can wait for ever when the way there is dearer.
 fn choose(hindsight: Hindsight, current: Size, round: [Cost?]) -> Size? {
   proved require round.size == hindsight.routes.mode_count() and current < round.size
-  claim (result is none) == round.all(cost => cost is none)
+  claim (result is not none) == is_servable(round)
   claim if result is some(chosen) {
     is_best_of_first(hindsight, current, round, round.size, chosen)
   }
