@@ -363,16 +363,15 @@ pub data Report {
 pub fn Switcher.report(self) -> Report {
   spec routes = @follower.baseline.hindsight.routes
   spec count = @modes.size
-  spec baseline = @follower.baseline.spent_on_work + @follower.baseline.spent_on_switching
+  spec baseline = @follower.baseline.spending()
 
   claim @follower.baseline.hindsight.is_minimum(result.hindsight)
   claim result.rounds == @follower.baseline.hindsight.seen.size
-  claim result.hindsight <= result.spent_on_work + result.spent_on_switching
+  claim result.hindsight <= result.spending()
 
   // However wrong the forecasts were, and however long the stays, the spending is within the limit.
-  claim result.spent_on_work + result.spent_on_switching + result.saved_by_forecasts == baseline
-  claim result.spent_on_work + result.spent_on_switching
-    <= baseline + baseline / 10 + @follower.allowance
+  claim result.spending() + result.saved_by_forecasts == baseline
+  claim result.spending() <= baseline + baseline / 10 + @follower.allowance
 
   // With no stays and no forecast so far, the baseline's spending is the caller's own.
   claim if @follower.own is none { result.saved_by_forecasts == 0 and result.overruled == 0 }
@@ -392,7 +391,7 @@ pub fn Switcher.report(self) -> Report {
   claim every dearest: Total {
     every skew: Size {
       if is_every_switch_within(routes, dearest) and is_skew_at_most(routes, skew) {
-        result.spent_on_work + result.spent_on_switching + result.saved_by_forecasts
+        result.spending() + result.saved_by_forecasts
           <= skew * (2 * count - 1) * (result.hindsight + dearest)
       }
     }
@@ -429,6 +428,8 @@ pub fn Report.ratio(self) -> F64? {
 }
 
 // The rest of this file is for the claims, and is never compiled.
+
+internal spec fn Report.spending(self) -> Int { @spent_on_work + @spent_on_switching }
 
 // Whether `==` tells the modes apart: each equals itself, and no other.
 spec fn are_distinct<Mode: Equal>(modes: [Mode]) -> Bool {

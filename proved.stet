@@ -294,6 +294,6 @@ pub fn asks_forecast(
 
 // Beyond these limits, one more round could overflow a total.
 spec fn has_room(report: Report) -> Bool {
-  spent = report.spent_on_work + report.spent_on_switching
+  spent = report.spending()
   report.rounds < Int.max_value() and max(spent, spent + report.saved_by_forecasts) <= 1 << 126
 }

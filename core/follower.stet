@@ -45,10 +45,10 @@ pub type Follower {
   // A longer one needs the program's own account.
   claim if @least_stay > 1 { @own is not none }
   // The planner could have done what the program did, so it never looks worse.
-  claim if @own is some(own) { @baseline.hindsight.ending_in[own.mode] <= own.total() }
+  claim if @own is some(own) { @baseline.hindsight.ending_in[own.mode] <= own.spending() }
   // The program could rejoin the baseline now, and still be within the limit.
   claim if @own is some(own) {
-    own.total() + @baseline.hindsight.routes.cost(own.mode, @baseline.mode)
+    own.spending() + @baseline.hindsight.routes.cost(own.mode, @baseline.mode)
       <= limit_for(@baseline, @allowance)
   }
   // The limit fits in a Total, so the two accounts can be compared without overflow.
@@ -149,7 +149,7 @@ fn Follower.play_on_own_account(edit self, round: [Cost?], forecast: [List<Cost?
   proof no_detour_is_cheaper(routes, account.mode, past.mode, @baseline.mode)
   prove past.hindsight.score(round, mode, mode) is some(score)
     and @baseline.hindsight.ending_in[mode] <= score
-  prove past.hindsight.ending_in[mode] <= account.total() + routes.cost(account.mode, mode)
+  prove past.hindsight.ending_in[mode] <= account.spending() + routes.cost(account.mode, mode)
   ruling
 }
 
@@ -253,12 +253,10 @@ fn work_in(mode: Size, round: [Cost?]) -> Cost {
 
 spec fn Follower.mode_count(self) -> Int { @baseline.hindsight.routes.mode_count() }
 
-spec fn Account.total(self) -> Int { @spent_on_work + @spent_on_switching }
-
-spec fn total_of(baseline: Policy) -> Int { baseline.spent_on_work + baseline.spent_on_switching }
+spec fn Account.spending(self) -> Int { @spent_on_work + @spent_on_switching }
 
 spec fn limit_for(baseline: Policy, allowance: Int) -> Int {
-  total_of(baseline) + total_of(baseline) / 10 + allowance
+  baseline.spending() + baseline.spending() / 10 + allowance
 }
 
 // All that's promised of a round that's played.
@@ -326,7 +324,7 @@ pub spec fn is_ruled(
   any proposal in 0..round.size {
     is_proposal(baseline, from, round, forecast, proposal)
       and price_now(routes, from, round, proposal) is some(price)
-      and if before.account().total() + price + routes.cost(proposal, baseline.mode)
+      and if before.account().spending() + price + routes.cost(proposal, baseline.mode)
           <= limit_for(baseline, before.allowance) {
             verdict == (if is_held { :overruled } else { :followed })
               and is_stay_applied(before, round, proposal, is_held, after)
@@ -348,7 +346,7 @@ spec fn is_stay_applied(
   (earlier, later) = (before.account(), after.account())
   routes = after.baseline.hindsight.routes
   can_remain = price_now(routes, earlier.mode, round, earlier.mode) is some(price)
-    and earlier.total() + price + routes.cost(earlier.mode, after.baseline.mode)
+    and earlier.spending() + price + routes.cost(earlier.mode, after.baseline.mode)
       <= limit_for(after.baseline, before.allowance)
   stay = if later.mode == earlier.mode { earlier.stay_left } else { before.least_stay }
   is_held == (wanted != earlier.mode and earlier.stay_left > 0 and can_remain)
@@ -372,7 +370,7 @@ pub spec fn is_cut_explained(
     :cannot_serve => is_cut and round[earlier.mode] is none
     :limit => is_cut
       and round[earlier.mode] is some(staying)
-      and earlier.total() + staying + routes.cost(earlier.mode, after.baseline.mode)
+      and earlier.spending() + staying + routes.cost(earlier.mode, after.baseline.mode)
         > limit_for(after.baseline, before.allowance)
   }
 }

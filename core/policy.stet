@@ -19,7 +19,7 @@ pub type Policy {
   claim @mode < @hindsight.routes.mode_count() and @rounds == @hindsight.seen.size
   claim @spent_on_work >= 0 and 0 <= @switches <= @rounds
   // The planner could have done what the policy did, so it never looks worse.
-  claim @hindsight.ending_in[@mode] <= @spent_on_work + @spent_on_switching
+  claim @hindsight.ending_in[@mode] <= @spending()
   // The rest lead to the bounds on spending.
   claim is_walk(@hindsight.routes, @walk)
     and @walk[0] == @hindsight.start
@@ -35,8 +35,7 @@ pub type Policy {
   }
   claim every skew: Size {
     if is_skew_at_most(@hindsight.routes, skew) {
-      @spent_on_work + @spent_on_switching
-        <= skew * (@spent_on_work + cost_backward(@hindsight.routes, @walk))
+      @spending() <= skew * (@spent_on_work + cost_backward(@hindsight.routes, @walk))
     }
   }
 
@@ -168,6 +167,9 @@ pub fn Candidate.beats(self, rival: Candidate, current: Size) -> Bool {
 
 // The rest of this file is for the claims, and is never compiled.
 
+// Claims say `spending` where the code says `spent`. It's the same sum, but can't overflow.
+pub spec fn Policy.spending(self) -> Int { @spent_on_work + @spent_on_switching }
+
 // Whether `chosen` has the least score of the first `count` modes. A tie goes to `current`, then to
 // the mode that costs least now, and then to the one that's listed first.
 pub spec fn is_best_of_first(
@@ -199,8 +201,7 @@ pub spec fn price_now(routes: Routes, current: Int, round: [Cost?], mode: Int) -
 pub spec fn is_round_played(before: Policy, round: [Cost?], after: Policy) -> Bool {
   price = price_now(before.hindsight.routes, before.mode, round, after.mode) else return false
   is_best_of_first(before.hindsight, before.mode, round, round.size, after.mode)
-    and after.spent_on_work + after.spent_on_switching
-      == before.spent_on_work + before.spent_on_switching + price
+    and after.spending() == before.spending() + price
     and after.hindsight.seen == before.hindsight.seen + [round]
     and after.hindsight.start == before.hindsight.start
     and identical(after.hindsight.routes, before.hindsight.routes)
@@ -226,7 +227,7 @@ pub proof fn spending_is_bounded(policy: Policy, dearest_switch: Int) {
 
   require is_every_switch_within(policy.hindsight.routes, dearest_switch)
 
-  claim policy.spent_on_work + policy.spent_on_switching
+  claim policy.spending()
     <= max(count - 1, 1) * (2 * count - 1) * (policy.hindsight.best() + dearest_switch)
 
   walk_is_bounded(policy.hindsight.routes, policy.walk)
@@ -237,7 +238,7 @@ pub proof fn spending_is_bounded(policy: Policy, dearest_switch: Int) {
 pub proof fn spending_is_bounded_by_skew(policy: Policy, skew: Size, dearest_switch: Int) {
   require is_skew_at_most(policy.hindsight.routes, skew)
   require is_every_switch_within(policy.hindsight.routes, dearest_switch)
-  claim policy.spent_on_work + policy.spent_on_switching
+  claim policy.spending()
     <= skew * (2 * policy.hindsight.routes.mode_count() - 1)
       * (policy.hindsight.best() + dearest_switch)
 
