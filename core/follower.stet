@@ -259,6 +259,16 @@ spec fn limit_for(baseline: Policy, allowance: Int) -> Int {
   baseline.spending() + baseline.spending() / 10 + allowance
 }
 
+// Whether switching to `mode`, working there, and then rejoining the baseline, is within the limit.
+// It isn't if `mode` can't serve the round.
+spec fn is_within_limit(before: Follower, round: [Cost?], mode: Int, after: Follower) -> Bool {
+  account = before.account()
+  routes = after.baseline.hindsight.routes
+  price_now(routes, account.mode, round, mode) is some(price)
+    and account.spending() + price + routes.cost(mode, after.baseline.mode)
+      <= limit_for(after.baseline, before.allowance)
+}
+
 // All that's promised of a round that's played.
 spec fn is_played(
   before: Follower,
@@ -313,8 +323,7 @@ pub spec fn is_ruled(
 ) -> Bool {
   from = before.account().mode
   baseline = after.baseline
-  routes = baseline.hindsight.routes
-  if not (round.size == routes.mode_count() and from < round.size) { return false }
+  if not (round.size == after.mode_count() and from < round.size) { return false }
   baseline_work = round[baseline.mode] else return false
   may_stay = round[from] is some(staying) and staying <= baseline_work
   otherwise = if may_stay { from } else { baseline.mode }
@@ -323,14 +332,12 @@ pub spec fn is_ruled(
 
   any proposal in 0..round.size {
     is_proposal(baseline, from, round, forecast, proposal)
-      and price_now(routes, from, round, proposal) is some(price)
-      and if before.account().spending() + price + routes.cost(proposal, baseline.mode)
-          <= limit_for(baseline, before.allowance) {
-            verdict == (if is_held { :overruled } else { :followed })
-              and is_stay_applied(before, round, proposal, is_held, after)
-          } else {
-            verdict is :overruled and has_fallen_back
-          }
+      and if is_within_limit(before, round, proposal, after) {
+        verdict == (if is_held { :overruled } else { :followed })
+          and is_stay_applied(before, round, proposal, is_held, after)
+      } else {
+        verdict is :overruled and has_fallen_back
+      }
   }
 }
 
@@ -344,10 +351,7 @@ spec fn is_stay_applied(
   after: Follower,
 ) -> Bool {
   (earlier, later) = (before.account(), after.account())
-  routes = after.baseline.hindsight.routes
-  can_remain = price_now(routes, earlier.mode, round, earlier.mode) is some(price)
-    and earlier.spending() + price + routes.cost(earlier.mode, after.baseline.mode)
-      <= limit_for(after.baseline, before.allowance)
+  can_remain = is_within_limit(before, round, earlier.mode, after)
   stay = if later.mode == earlier.mode { earlier.stay_left } else { before.least_stay }
   is_held == (wanted != earlier.mode and earlier.stay_left > 0 and can_remain)
     and later.mode == (if is_held { earlier.mode } else { wanted })
@@ -362,15 +366,13 @@ pub spec fn is_cut_explained(
   after: Follower,
 ) -> Bool {
   earlier = before.account()
-  routes = after.baseline.hindsight.routes
-  if not (round.size == routes.mode_count() and earlier.mode < round.size) { return false }
+  if not (round.size == after.mode_count() and earlier.mode < round.size) { return false }
   is_cut = after.account().mode != earlier.mode and earlier.stay_left > 0
   match cut_short {
     :no => not is_cut
     :cannot_serve => is_cut and round[earlier.mode] is none
     :limit => is_cut
-      and round[earlier.mode] is some(staying)
-      and earlier.spending() + staying + routes.cost(earlier.mode, after.baseline.mode)
-        > limit_for(after.baseline, before.allowance)
+      and round[earlier.mode] is not none
+      and not is_within_limit(before, round, earlier.mode, after)
   }
 }
