@@ -7,6 +7,7 @@ pub module
 
 import ./core/costs
 import ./core/follower { Follower, Ruling, is_cut_explained, is_ruled }
+import ./core/hindsight { Hindsight }
 import ./core/policy {
   is_best_of_first, is_every_switch_within, is_round_played, is_skew_at_most, spending_is_bounded,
   spending_is_bounded_by_skew,
@@ -31,12 +32,12 @@ pub type Switcher<Mode: Owned + Copy + Equal> {
   follower: Follower,
 }
   // The follower knows each mode by its place in the list, so each has to match that place alone.
-  claim @modes.size == @follower.baseline.hindsight.routes.mode_count() and are_distinct(@modes)
+  claim @modes.size == @routes().mode_count() and are_distinct(@modes)
   // The modes, prices, planner's start, allowance and least stay remain as the caller gave them.
   claim every method {
     identical(@modes, old @modes)
-      and identical(@follower.baseline.hindsight.routes, old @follower.baseline.hindsight.routes)
-      and @follower.baseline.hindsight.start == old @follower.baseline.hindsight.start
+      and identical(@routes(), (old self).routes())
+      and @planner().start == (old self).planner().start
       and @follower.allowance == old @follower.allowance
       and @follower.least_stay == old @follower.least_stay
   }
@@ -133,11 +134,11 @@ pub fn Switcher.new<Mode: Owned + Copy + Equal, E>(
 
   // The switcher and the planner both begin at `start`, with the caller's own modes and prices.
   claim if succeeds {
-    identical(result.modes, modes) and result.follower.baseline.hindsight.routes.direct == prices
+    identical(result.modes, modes) and result.routes().direct == prices
   }
 
   claim if succeeds {
-    result.mode() == start and modes[result.follower.baseline.hindsight.start] == start
+    result.mode() == start and modes[result.planner().start] == start
   }
 
   claim if succeeds {
@@ -198,7 +199,7 @@ pub fn Switcher.decide<Mode: Owned + Copy + Equal, E>(
   // With no stays and no forecast so far, it's the one that the work function algorithm picks.
   claim if succeeds and before.follower.own is none {
     is_best_of_first(
-      before.follower.baseline.hindsight,
+      before.planner(),
       before.follower.account().mode,
       costs,
       costs.size,
@@ -235,9 +236,7 @@ pub fn Switcher.decide<Mode: Owned + Copy + Equal, E>(
   claim if succeeds and result.is_held { result.conversions.is_empty() }
 
   // The planner is given the caller's own costs, and the report grows by what the decision says.
-  claim if succeeds {
-    @follower.baseline.hindsight.seen == before.follower.baseline.hindsight.seen + [costs]
-  }
+  claim if succeeds { @planner().seen == before.planner().seen + [costs] }
 
   claim if succeeds { @is_decided(before, costs, [], result) }
   claim if succeeds { is_charged(before.report(), result, @report()) }
@@ -313,21 +312,11 @@ inline fn Switcher.play(edit self, round: [Cost?], forecast: [List<Cost?>]) -> D
 
   prove @links_of(conversions) == move.chain
   prove every other: Chain {
-    if is_chain(
-      @follower.baseline.hindsight.routes.direct,
-      other.links,
-      before.follower.account().mode,
-      move.mode,
-    ) {
+    if is_chain(@routes().direct, other.links, before.follower.account().mode, move.mode) {
       price_of(move.chain) <= price_of(other.links)
     }
   } by {
-    no_chain_is_cheaper(
-      @follower.baseline.hindsight.routes,
-      other.links,
-      before.follower.account().mode,
-      move.mode,
-    )
+    no_chain_is_cheaper(@routes(), other.links, before.follower.account().mode, move.mode)
   }
 
   Decision {
@@ -361,12 +350,12 @@ pub data Report {
 }
 
 pub fn Switcher.report(self) -> Report {
-  spec routes = @follower.baseline.hindsight.routes
+  spec routes = @routes()
   spec count = @modes.size
   spec baseline = @follower.baseline.spending()
 
-  claim @follower.baseline.hindsight.is_minimum(result.hindsight)
-  claim result.rounds == @follower.baseline.hindsight.seen.size
+  claim @planner().is_minimum(result.hindsight)
+  claim result.rounds == @planner().seen.size
   claim result.hindsight <= result.spending()
 
   // However wrong the forecasts were, and however long the stays, the spending is within the limit.
@@ -429,6 +418,10 @@ pub fn Report.ratio(self) -> F64? {
 
 // The rest of this file is for the claims, and is never compiled.
 
+spec fn Switcher.planner(self) -> Hindsight { @follower.baseline.hindsight }
+
+spec fn Switcher.routes(self) -> Routes { @planner().routes }
+
 internal spec fn Report.spending(self) -> Int { @spent_on_work + @spent_on_switching }
 
 // Whether `==` tells the modes apart: each equals itself, and no other.
@@ -477,7 +470,7 @@ spec fn Switcher.links_of(self, conversions: [Conversion<Mode>]) -> [Link] {
 
 // Whether the links lead from one mode to the other, by the caller's conversions at their prices.
 spec fn Switcher.is_switch(self, links: [Link], from: Mode, to: Mode) -> Bool {
-  is_chain(@follower.baseline.hindsight.routes.direct, links, @number_of(from), @number_of(to))
+  is_chain(@routes().direct, links, @number_of(from), @number_of(to))
 }
 
 // Whether a decision keeps the rules that no forecast may break. Its mode can serve the round, it
