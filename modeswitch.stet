@@ -9,7 +9,7 @@ import ./core/costs
 import ./core/follower { Follower, Ruling, is_cut_explained, is_ruled }
 import ./core/hindsight { Hindsight }
 import ./core/policy {
-  is_best_of_first, is_every_switch_within, is_round_played, is_skew_at_most, spending_is_bounded,
+  is_every_switch_within, is_round_played, is_skew_at_most, spending_is_bounded,
   spending_is_bounded_by_skew,
 }
 import ./core/rounds { are_rounds, has_server, is_servable }
@@ -189,55 +189,9 @@ pub fn Switcher.decide<Mode: Owned + Copy + Equal, E>(
   claim if fails Unservable(_) { is_answered and not is_servable(costs) }
   claim if fails { identical(self, before) }
 
-  // The chosen mode can serve the round, at the cost that the caller gave for it.
-  claim if succeeds {
-    @modes.has(result.mode)
-      and @mode() == result.mode
-      and work_cost(result.mode) == result.work_cost
-  }
-
-  // With no stays and no forecast so far, it's the one that the work function algorithm picks.
-  claim if succeeds and before.follower.own is none {
-    is_best_of_first(
-      before.planner(),
-      before.follower.account().mode,
-      costs,
-      costs.size,
-      @follower.account().mode,
-    )
-  }
-
-  // The conversions lead from the last mode to the new one, and no other chain does so for less.
-  claim if succeeds {
-    @is_switch(@links_of(result.conversions), before.mode(), result.mode)
-  }
-
-  claim if succeeds {
-    every other: Chain {
-      if @is_switch(other.links, before.mode(), result.mode) {
-        result.conversions.sum(step => step.cost) <= price_of(other.links)
-      }
-    }
-  }
-
-  // Staying takes no conversions, and a mode that can serve the round is only left for cheaper
-  // work. So a round that costs the same everywhere causes no switch.
-  claim if succeeds {
-    result.conversions.is_empty() == (result.mode == before.mode())
-  }
-
-  claim if succeeds and work_cost(before.mode()) is some(staying) {
-    result.mode == before.mode() or result.work_cost < staying
-  }
-
-  claim if succeeds and costs.all(cost => cost == costs[0]) { result.conversions.is_empty() }
-
-  // A held round has no conversions, so it's charged just its work in the mode that it was in.
-  claim if succeeds and result.is_held { result.conversions.is_empty() }
-
-  // The planner is given the caller's own costs, and the report grows by what the decision says.
-  claim if succeeds { @planner().seen == before.planner().seen + [costs] }
-
+  // Every decision keeps these four promises, which are defined at the end of this file.
+  claim if succeeds { @is_routed(before, result) }
+  claim if succeeds { @is_harmless(before, costs, result) }
   claim if succeeds { @is_decided(before, costs, [], result) }
   claim if succeeds { is_charged(before.report(), result, @report()) }
   claim terminates
@@ -267,6 +221,9 @@ pub fn Switcher.decide_with_forecast<Mode: Owned + Copy + Equal, E>(
   claim succeeds == (is_answered and is_servable(costs) and is_forecast_answered)
   claim if fails Unservable(_) { is_answered and not is_servable(costs) }
   claim if fails { identical(self, before) }
+
+  // The promises are those of `decide`, with the forecast in place of an empty one.
+  claim if succeeds { @is_routed(before, result) }
   claim if succeeds { @is_harmless(before, costs, result) }
   claim if succeeds {
     @is_decided(before, costs, forecast_table(before.modes, length, forecast_cost), result)
@@ -300,6 +257,7 @@ inline fn Switcher.play(edit self, round: [Cost?], forecast: [List<Cost?>]) -> D
   proved require round.size == @modes.size and are_rounds(round.size, forecast)
   claim succeeds == is_servable(round)
   claim if fails { identical(self, before) }
+  claim if succeeds { @is_routed(before, result) }
   claim if succeeds { @is_harmless(before, round, result) }
   claim if succeeds { @is_decided(before, round, forecast, result) }
   claim if succeeds { is_charged(before.report(), result, @report()) }
@@ -473,9 +431,23 @@ spec fn Switcher.is_switch(self, links: [Link], from: Mode, to: Mode) -> Bool {
   is_chain(@routes().direct, links, @number_of(from), @number_of(to))
 }
 
-// Whether a decision keeps the rules that no forecast may break. Its mode can serve the round, it
-// gets there by the cheapest chain, and it leaves a mode that can serve only for cheaper work. If
-// it's held, it doesn't move at all.
+// Whether the conversions lead from the last mode to the new one, and no other chain does so for
+// less. Staying takes none, and a held round stays.
+spec fn Switcher.is_routed(self, before: Switcher<Mode>, decision: Decision<Mode>) -> Bool {
+  @mode() == decision.mode
+    and decision.conversions.is_empty() == (decision.mode == before.mode())
+    and (if decision.is_held { decision.conversions.is_empty() })
+    and @is_switch(@links_of(decision.conversions), before.mode(), decision.mode)
+    and every other: Chain {
+      if @is_switch(other.links, before.mode(), decision.mode) {
+        decision.conversions.sum(step => step.cost) <= price_of(other.links)
+      }
+    }
+}
+
+// Whether the decision's mode can serve the round, at the cost that the caller gave for it, and a
+// mode that can serve is only left for cheaper work. So a round that costs the same everywhere
+// causes no switch.
 spec fn Switcher.is_harmless(
   self,
   before: Switcher<Mode>,
@@ -485,21 +457,15 @@ spec fn Switcher.is_harmless(
   from = @modes.find(before.mode()) else return false
   to = @modes.find(decision.mode) else return false
   costs.size == @modes.size
-    and @mode() == decision.mode
+    and identical(decision.mode, @modes[to])
     and costs[to] == decision.work_cost
-    and decision.conversions.is_empty() == (to == from)
-    and (if decision.is_held { to == from })
     and (if to != from and costs[from] is some(staying) { decision.work_cost < staying })
-    and @is_switch(@links_of(decision.conversions), before.mode(), decision.mode)
-    and every other: Chain {
-      if @is_switch(other.links, before.mode(), decision.mode) {
-        decision.conversions.sum(step => step.cost) <= price_of(other.links)
-      }
-    }
+    and if costs.all(cost => cost == costs[0]) { decision.conversions.is_empty() }
 }
 
 // Whether the baseline and the planner were given just the real round, and the mode, the verdict
 // and what's said of the stay are the ones that the forecast, the stay and the limit call for.
+// With no stays and no forecast so far, the mode is the one that the work function algorithm picks.
 spec fn Switcher.is_decided(
   self,
   before: Switcher<Mode>,
@@ -511,6 +477,7 @@ spec fn Switcher.is_decided(
     and is_ruled(before.follower, costs, forecast, decision.forecast, decision.is_held, @follower)
     and is_cut_explained(before.follower, costs, decision.cut_short, @follower)
     and (@follower.own is none) == (before.follower.own is none and forecast.is_empty())
+    and if @follower.own is none { @follower.account().mode == @follower.baseline.mode }
 }
 
 // Whether the report has grown by one round, and by just what the decision costs.
