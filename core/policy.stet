@@ -64,10 +64,8 @@ pub fn Policy.play(edit self, round: [Cost?]) -> Move? {
   claim if result is none { identical(self, old self) }
   claim if result is some(move) { move.mode == @mode and round[@mode] == move.work_cost }
 
-  // The mode is chosen by the histories as they were before this round.
-  claim if result is not none {
-    is_best_of_first(old @hindsight, old @mode, round, round.size, @mode)
-  }
+  // The mode is chosen by the histories before this round, and the planner is then given it too.
+  claim if result is not none { is_round_played(old self, round, self) }
 
   // The switch follows a chain at the routes' cost, which `no_chain_is_cheaper` shows is the least.
   claim if result is some(move) {
@@ -75,29 +73,21 @@ pub fn Policy.play(edit self, round: [Cost?]) -> Move? {
       and price_of(move.chain) == @hindsight.routes.cost(old @mode, @mode)
   }
 
-  // A round that costs the same everywhere causes no switch.
-  claim if result is some(move) and round.all(cost => cost == round[0]) {
-    @mode == old @mode and move.chain.is_empty()
-  }
-
-  // Nobody pays for a switch that doesn't make the round's work cheaper.
+  // Nobody pays for a switch that doesn't make the round's work cheaper. So a round that costs the
+  // same everywhere causes none.
   claim if result is some(move)
       and not move.chain.is_empty()
       and round[old @mode] is some(staying) {
     move.work_cost < staying
   }
 
-  // The accounts grow by just what the move costs, and the planner is given the same round.
+  // The accounts grow by just what the move costs.
   claim if result is some(move) {
     @spent_on_work == old @spent_on_work + move.work_cost
       and @spent_on_switching == old @spent_on_switching + price_of(move.chain)
       and @switches == old @switches + if move.chain.is_empty() { 0 } else { 1 }
   }
 
-  claim if result is not none { @hindsight.seen == old @hindsight.seen + [round] }
-  claim if result is not none { is_round_played(old self, round, self) }
-  claim @hindsight.start == old @hindsight.start
-  claim identical(@hindsight.routes, old @hindsight.routes)
   claim terminates
 
   mode = try choose(@hindsight, @mode, round)
