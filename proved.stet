@@ -1,7 +1,6 @@
-// A function that takes a closure is proved only for the closures that the package passes it. So
-// this file passes ones that read their answers from a table, which can stand for any caller's.
-// A function that claims never to panic has to pass on every other argument too, since one that's
-// left out is covered only at its default.
+// Calls the package as its users might, so that the prover covers their calls. It has two parts:
+// 1. Calls with any costs, which extend the claims in modeswitch.stet to three types of mode.
+// 2. Claims about what a cost function is asked, which only the one who passes it can make.
 //
 // It has no "pub module" line, so the package's users can't import it.
 
@@ -10,7 +9,18 @@ import ./modeswitch { Cost, Decision, Report, Stay, Switcher }
 // A cost function's own failure.
 pub data NoEstimate {}
 
-pub fn new_with_any_costs(
+// Part 1: calls with any costs.
+//
+// A function that takes a closure is proved only for the closures that the package passes it. So
+// these pass ones that read their answers from a table, which can stand for any caller's. One that
+// claims never to panic has to pass on every other argument too, since an argument that's left out
+// is covered only at its default.
+//
+// A generic function is also proved only for the types that the package gives it. So the prover
+// needs a copy of `new_with`, `decide_with` and `forecast_with` for each of Ints, floats and
+// variants. A generic wrapper wouldn't help, since it would need a caller for each type itself.
+
+pub fn new_with_int_modes(
   modes: [Int],
   start: Int,
   answers: Map<(Int, Int), Cost?>,
@@ -28,7 +38,7 @@ pub fn new_with_any_costs(
   )
 }
 
-pub fn decide_with_any_costs(
+pub fn decide_with_int_modes(
   edit switcher: Switcher<Int>,
   answers: Map<Int, Cost?>,
 ) -> Decision<Int> {
@@ -38,7 +48,7 @@ pub fn decide_with_any_costs(
   switcher.decide(mode => answers.get(mode) else fail NoEstimate {})
 }
 
-pub fn forecast_with_any_costs(
+pub fn forecast_with_int_modes(
   edit switcher: Switcher<Int>,
   answers: Map<Int, Cost?>,
   forecast: [Map<Int, Cost?>],
@@ -50,14 +60,13 @@ pub fn forecast_with_any_costs(
   )
 }
 
-pub fn read_any_switcher(switcher: Switcher<Int>) -> (Int, Report) {
+pub fn read_with_int_modes(switcher: Switcher<Int>) -> (Int, Report) {
   claim never panics
 
   (switcher.mode(), switcher.report())
 }
 
-// A generic function is also proved only for the types that the package gives it. Floats are the
-// awkward ones, since a NaN doesn't equal itself, and 0 equals -0.
+// Floats are the awkward modes, since a NaN doesn't equal itself, and 0 equals -0.
 pub fn new_with_float_modes(
   modes: [F64],
   start: F64,
@@ -137,8 +146,16 @@ pub fn forecast_with_variant_modes(
   )
 }
 
+// Beyond these limits, one more round could overflow a total.
+spec fn has_room(report: Report) -> Bool {
+  spent = report.spending()
+  report.rounds < Int.max_value() and max(spent, spent + report.saved_by_forecasts) <= 1 << 126
+}
+
+// Part 2: what a cost function is asked.
+
 // Returns the modes that a round asks about, even if it's then refused. Each is asked about once.
-pub fn questions_in_round(edit switcher: Switcher<Int>, answers: Map<Int, Cost>) -> List<Int> {
+pub fn modes_asked_in_round(edit switcher: Switcher<Int>, answers: Map<Int, Cost>) -> List<Int> {
   claim result == switcher.modes
 
   var asked = List<Int>()
@@ -152,8 +169,9 @@ pub fn questions_in_round(edit switcher: Switcher<Int>, answers: Map<Int, Cost>)
   asked
 }
 
-// The same for a forecast, whose questions are each a round's index and a mode.
-pub fn questions_in_forecast(
+// Returns how many times a forecast is asked `about` one round's index and one mode. It's once if
+// they're in the forecast and the real round can be served, and otherwise never.
+pub fn times_asked_in_forecast(
   edit switcher: Switcher<Int>,
   answers: Map<Int, Cost>,
   length: Size,
@@ -290,10 +308,4 @@ pub fn asks_forecast(
   }
 
   is_asked
-}
-
-// Beyond these limits, one more round could overflow a total.
-spec fn has_room(report: Report) -> Bool {
-  spent = report.spending()
-  report.rounds < Int.max_value() and max(spent, spent + report.saved_by_forecasts) <= 1 << 126
 }

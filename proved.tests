@@ -17,7 +17,7 @@ test "each forecast cost is asked once, whether or not its round is left out" (
   var switcher = Switcher<Int>.new([0, 1, 2], 0, (_, _) => 5)
   for index in 0..=3 {
     for mode in 0..3 {
-      times = questions_in_forecast(edit switcher, now, length, later, (index, mode))
+      times = times_asked_in_forecast(edit switcher, now, length, later, (index, mode))
       expect times == if index < length and not now.is_empty() { 1 } else { 0 }
     }
   }
@@ -29,6 +29,6 @@ test "each forecast cost is asked once in a held round" {
 
   now = Map<Int, Cost>.of_pairs([(0, 0), (1, 100)])
   later = Map<(Int, Int), Cost>.of_pairs([((0, 0), 0), ((1, 0), 0), ((1, 1), 100)])
-  expect questions_in_forecast(edit switcher, now, 2, later, (each(0..2), each(0..2))) == 1
+  expect times_asked_in_forecast(edit switcher, now, 2, later, (each(0..2), each(0..2))) == 1
   expect switcher.report().held == 1
 }
