@@ -162,9 +162,7 @@ pub fn modes_asked_in_round(edit switcher: Switcher<Int>, answers: Map<Int, Cost
   _ = switcher.decide(mode => {
     asked.push(mode)
     answers.get(mode)
-  }) catch _ {
-    return asked
-  }
+  }) catch _ {}
 
   asked
 }
@@ -188,29 +186,49 @@ pub fn times_asked_in_forecast(
   _ = switcher.decide_with_forecast(mode => answers.get(mode), length, (index, mode) => {
     if (index, mode) == about { times += 1 }
     forecast.get((index, mode))
-  }) catch _ {
-    return times
-  }
+  }) catch _ {}
 
   times
 }
 
-// These four return whether a cost function is asked again after it has failed.
+// Answers for a cost function, and notices if it's asked again after it has failed.
+type Witness { has_failed: Bool = false, is_asked_again: Bool = false }
+
+// Gives a table's entry, or fails if it has none.
+fn Witness.answer(edit self, entry: Cost??) -> Cost? {
+  if @has_failed { @is_asked_again = true }
+  entry else {
+    @has_failed = true
+    fail NoEstimate {}
+  }
+}
+
+// These four return whether a cost function is asked again after it has failed. There's one for
+// each closure that the package takes. `decide_with_forecast` needs two, since two closures in one
+// call can't change the same witness.
+pub fn asks_after_failing_in_setup(
+  modes: [Int],
+  start: Int,
+  answers: Map<(Int, Int), Cost?>,
+) -> Bool {
+  claim not result
+
+  var witness = Witness {}
+  _ = Switcher<Int>.new(modes, start, (from, to) => {
+    invariant not witness.has_failed and not witness.is_asked_again
+
+    witness.answer(answers.get((from, to)))
+  }) catch _ {}
+
+  witness.is_asked_again
+}
+
 pub fn asks_after_failing_in_round(edit switcher: Switcher<Int>, answers: Map<Int, Cost?>) -> Bool {
   claim not result
 
-  var has_failed = false, is_asked_again = false
-  _ = switcher.decide(mode => {
-    if has_failed { is_asked_again = true }
-    answers.get(mode) else {
-      has_failed = true
-      fail NoEstimate {}
-    }
-  }) catch _ {
-    return is_asked_again
-  }
-
-  is_asked_again
+  var witness = Witness {}
+  _ = switcher.decide(mode => witness.answer(answers.get(mode))) catch _ {}
+  witness.is_asked_again
 }
 
 pub fn asks_after_failing_before_forecast(
@@ -220,22 +238,14 @@ pub fn asks_after_failing_before_forecast(
 ) -> Bool {
   claim not result
 
-  var has_failed = false, is_asked_again = false
+  var witness = Witness {}
   _ = switcher.decide_with_forecast(
-    mode => {
-      if has_failed { is_asked_again = true }
-      answers.get(mode) else {
-        has_failed = true
-        fail NoEstimate {}
-      }
-    },
+    mode => witness.answer(answers.get(mode)),
     forecast.size,
     (index, mode) => forecast[index].get(mode),
-  ) catch _ {
-    return is_asked_again
-  }
+  ) catch _ {}
 
-  is_asked_again
+  witness.is_asked_again
 }
 
 pub fn asks_after_failing_in_forecast(
@@ -245,43 +255,14 @@ pub fn asks_after_failing_in_forecast(
 ) -> Bool {
   claim not result
 
-  var has_failed = false, is_asked_again = false
+  var witness = Witness {}
   _ = switcher.decide_with_forecast(mode => answers.get(mode), forecast.size, (index, mode) => {
-    invariant not has_failed and not is_asked_again
+    invariant not witness.has_failed and not witness.is_asked_again
 
-    if has_failed { is_asked_again = true }
-    forecast[index].get(mode) else {
-      has_failed = true
-      fail NoEstimate {}
-    }
-  }) catch _ {
-    return is_asked_again
-  }
+    witness.answer(forecast[index].get(mode))
+  }) catch _ {}
 
-  is_asked_again
-}
-
-pub fn asks_after_failing_in_setup(
-  modes: [Int],
-  start: Int,
-  answers: Map<(Int, Int), Cost?>,
-) -> Bool {
-  claim not result
-
-  var has_failed = false, is_asked_again = false
-  _ = Switcher<Int>.new(modes, start, (from, to) => {
-    invariant not has_failed and not is_asked_again
-
-    if has_failed { is_asked_again = true }
-    answers.get((from, to)) else {
-      has_failed = true
-      fail NoEstimate {}
-    }
-  }) catch _ {
-    return is_asked_again
-  }
-
-  is_asked_again
+  witness.is_asked_again
 }
 
 // Returns whether the forecast is asked at all, which it's only for a round that can be served.
@@ -303,9 +284,7 @@ pub fn asks_forecast(
       is_asked = true
       forecast[index].get(mode) else fail NoEstimate {}
     },
-  ) catch _ {
-    return is_asked
-  }
+  ) catch _ {}
 
   is_asked
 }

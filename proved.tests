@@ -32,3 +32,15 @@ test "each forecast cost is asked once in a held round" {
   expect times_asked_in_forecast(edit switcher, now, 2, later, (each(0..2), each(0..2))) == 1
   expect switcher.report().held == 1
 }
+
+// The four claims that use a witness would also hold of one that noticed nothing.
+test "a witness notices a question after a failure, and no other" {
+  var witness = Witness {}
+  expect witness.answer(some(some(5))) == 5
+  expect witness.answer(some(none)) is none
+  expect witness.answer(none) fails NoEstimate {}
+  expect not witness.is_asked_again
+
+  _ = witness.answer(some(some(5)))
+  expect witness.is_asked_again
+}
