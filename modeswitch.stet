@@ -238,7 +238,6 @@ pub fn Switcher.decide_with_forecast<Mode: Owned + Copy + Equal, E>(
   var forecast = List<List<Cost?>>()
   for index in 0..length {
     invariant forecast == forecast_table(@modes, index, forecast_cost)
-    invariant are_rounds(@modes.size, forecast)
     invariant every done in 0..index {
       every mode in @modes { forecast_cost(done, mode) succeeds }
     }
