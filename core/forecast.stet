@@ -60,8 +60,9 @@ fn costs_onward(routes: Routes, rounds: [List<Cost?>], end: Size) -> List<Total>
   onward
 }
 
-// The best mode in which to serve a round, given the cost of carrying on from each.
-fn best_step(routes: Routes, from: Size, round: [Cost?], onward: [Total]) -> Candidate {
+// The best mode in which to serve a round, given the cost of carrying on from each. It's inline
+// for speed, since its loop is the inner one of a forecast's plans.
+inline fn best_step(routes: Routes, from: Size, round: [Cost?], onward: [Total]) -> Candidate {
   proved require is_round(routes.mode_count(), round)
     and from < round.size
     and onward.size == round.size
